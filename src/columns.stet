@@ -1,0 +1,121 @@
+// Columns, and rows as they're stored. All of a table's rows have the same size, so the room that
+// any grouping would take can be worked out exactly from counts of rows.
+import time
+import ./problems { refusal }
+
+// A text is stored after its size, which takes two bytes.
+pub type TextRoom = Int where 1 <= it <= 65_535
+
+pub type Kind = number | date | text(TextRoom)
+pub data Column { name: Text, kind: Kind }
+
+// A date is held as its day number.
+pub type Value = number(Int) | text([u8])
+
+// Reads a declaration such as "line:number", "day:date" or "defect:text:16".
+pub fn Column.parse(declaration: Str) -> Column {
+  (name, kind_text) = declaration.cut(':')
+  if not is_name(name) {
+    fail refusal("{declaration}: a column's name is a letter, and then letters, digits and _")
+  }
+
+  kind = parse_kind(kind_text else "")
+    else fail refusal("{declaration}: expected NAME:number, NAME:date or NAME:text:BYTES")
+  Column { name, kind }
+}
+
+fn is_name(name: Str) -> Bool {
+  first = name.get(0) else return false
+  first.is_letter() and name.bytes.all(byte => byte.is_letter() or byte.is_digit() or byte == '_')
+}
+
+fn parse_kind(text: Str) -> Kind? {
+  if text == "number" { return :number }
+  if text == "date" { return :date }
+  digits = try text.strip_prefix("text:")
+  :text(try TextRoom.of(try digits.to_int()))
+}
+
+pub fn Kind.label(self) -> Text {
+  match self {
+    :number => "number"
+    :date => "date"
+    :text(room) => "text:{room}"
+  }
+}
+
+pub fn Kind.stored_size(self) -> Size {
+  match self {
+    :number => 8
+    :date => 4
+    :text(room) => 2 + room
+  }
+}
+
+// Reads a value of a number or date column.
+pub fn Column.parse_number(self, text: Str) -> Int {
+  if @kind is :date {
+    date = time.Date.parse(text) else fail refusal("{@name} needs a date such as 2027-01-31")
+    return date.day_number()
+  }
+
+  text.to_int() else fail refusal("{@name} needs a whole number that fits in 64 bits")
+}
+
+// Writes a value of a number or date column.
+pub fn Column.format_number(self, number: Int) -> Text {
+  if @kind is :date { "{time.Date.from_day_number(number)}" } else { "{number}" }
+}
+
+// Adds the stored form of a cell to a row that's being built.
+pub fn Column.encode(self, cell: Str, edit row: List<u8>) {
+  match @kind {
+    :number => row.put_le64(u64.wrap(@parse_number(cell)))
+    :date => row.put_le32(u32.wrap(@parse_number(cell)))
+    :text(room) => {
+      if cell.size > room {
+        fail refusal("{@name} has room for only {room.with_noun("byte", "bytes")}")
+      }
+
+      row.put_le16(u16(cell.size))
+      row.extend(cell)
+      row.grow_by(room - cell.size, 0)
+    }
+  }
+}
+
+// Where each column lies in a stored row.
+pub type RowFormat {
+  pub readonly columns: List<Column>,
+  pub readonly row_size: Size,
+  offsets: List<Size>,
+}
+
+pub fn RowFormat.new(columns: [Column]) -> RowFormat {
+  var offsets = List<Size>(), row_size: Size = 0
+  for column in columns {
+    offsets.push(row_size)
+    row_size += column.kind.stored_size()
+  }
+
+  RowFormat { columns, row_size, offsets }
+}
+
+// A view of one stored row.
+pub data Row { format: read RowFormat, bytes: [u8] }
+
+pub fn Row.value(self, column: Size) -> Value {
+  at = @format.offsets[column]
+  match @format.columns[column].kind {
+    :number => :number(Int.wrap(@bytes.load_le64(at)))
+    :date => :number(i32.wrap(@bytes.load_le32(at)))
+    :text(_) => :text(@bytes[at + 2..at + 2 + Int(@bytes.load_le16(at))])
+  }
+}
+
+pub fn Row.cell(self, column: Size) -> Text {
+  match @value(column) {
+    :number(number) => @format.columns[column].format_number(number)
+    :text(bytes) => bytes.utf8() else panic("only UTF-8 is stored")
+  }
+}
