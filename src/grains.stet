@@ -1,0 +1,99 @@
+// A grain cuts a column's values into buckets, such as days or weeks.
+import time
+import ./columns { Column, Kind, Value }
+import ./problems { refusal }
+import ./spans { Span }
+
+pub type Width = Int where it >= 1
+
+// A week starts on Monday. The buckets of a width start at its multiples.
+pub type Grain = exact | width(Width) | day | week | month | quarter | year
+
+const first_day = -719_528  // 0000-01-01
+const last_day = 2_932_896  // 9999-12-31
+
+// The grains that a column offers unless its table lists others, finest first.
+pub fn usual_grains(kind: Kind) -> List<Grain> {
+  match kind {
+    :number => [:width(1)]
+    :date => [:day, :week, :month, :quarter, :year]
+    :text(_) => [:exact]
+  }
+}
+
+pub fn Grain.parse(text: Str, column: Column) -> Grain {
+  if column.kind is :number {
+    width = parse_width(text)
+      else fail refusal("a grain of {column.name} is a bucket's width, such as 1 or 10")
+    return :width(width)
+  }
+
+  grains = usual_grains(column.kind)
+  grains.first_where(grain => grain.label() == text) else {
+    names = grains.map(grain => grain.label()).join(", ")
+    fail refusal("a grain of {column.name} is one of: {names}")
+  }
+}
+
+fn parse_width(text: Str) -> Width? { Width.of(try text.to_int()) }
+
+pub fn Grain.label(self) -> Text {
+  if self is :width(width) { "{width}" } else { "{self}" }
+}
+
+// The most values that one bucket has.
+pub fn Grain.breadth(self) -> Width {
+  match self {
+    :exact | :day => 1
+    :width(width) => width
+    :week => 7
+    :month => 31
+    :quarter => 92
+    :year => 366
+  }
+}
+
+// Returns the bucket of a value, which has to be from a column that offers this grain.
+pub fn Grain.bucket_of(self, value: Value) -> Span {
+  claim result.has(value)
+
+  number = match value {
+    :number(number) => number
+    :text(bytes) => return :text(bytes.utf8() else panic("only UTF-8 is stored"))
+  }
+
+  match self {
+    :exact | :day => :range(number, number)
+    :width(width) => multiples_around(number, width)
+    :week => week_around(number)
+    :month => months_around(number, 1)
+    :quarter => months_around(number, 3)
+    :year => months_around(number, 12)
+  }
+}
+
+// The first and last buckets stop where the numbers do.
+fn multiples_around(number: Int, width: Width) -> Span {
+  below = number.floor_mod(width)
+  low = number.checked_sub(below) else Int.min_value()
+  high = number.checked_add(width - 1 - below) else Int.max_value()
+  :range(low, high)
+}
+
+// The first and last weeks stop where the calendar does.
+fn week_around(day: time.DayNumber) -> Span {
+  monday = day - (day + 3).floor_mod(7)  // Day 0 was a Thursday.
+  :range(max(monday, first_day), min(monday + 6, last_day))
+}
+
+// Cuts the day's year into runs of `count` months, and returns the run that the day is in.
+fn months_around(day: time.DayNumber, count: time.Month) -> Span {
+  claim result.has(:number(day))
+
+  date = time.Date.from_day_number(day)
+  first_month = date.month - (date.month - 1) % count
+  var low = day - (date.day - 1), high = day + time.days_in_month(date.year, date.month) - date.day
+  for month in first_month..date.month { low -= time.days_in_month(date.year, month) }
+  for month in date.month + 1..first_month + count { high += time.days_in_month(date.year, month) }
+  :range(low, high)
+}
