@@ -84,38 +84,29 @@ pub fn Column.encode(self, cell: Str, edit row: List<u8>) {
   }
 }
 
-// Where each column lies in a stored row.
-pub type RowFormat {
-  pub readonly columns: List<Column>,
-  pub readonly row_size: Size,
-  offsets: List<Size>,
-}
+// A value for each column. Its texts are views of the stored row.
+pub data Row { values: List<Value> }
 
-pub fn RowFormat.new(columns: [Column]) -> RowFormat {
-  var offsets = List<Size>(), row_size: Size = 0
+// Reads a stored row, which `Column.encode` made.
+pub fn Row.decode(stored: [u8], columns: [Column]) -> Row {
+  var values = List<Value>(), at = 0
+  values.reserve(columns.size)
   for column in columns {
-    offsets.push(row_size)
-    row_size += column.kind.stored_size()
+    values.push(match column.kind {
+      :number => :number(Int.wrap(stored.load_le64(at)))
+      :date => :number(i32.wrap(stored.load_le32(at)))
+      :text(_) => :text(stored[at + 2..at + 2 + Int(stored.load_le16(at))])
+    })
+
+    at += column.kind.stored_size()
   }
 
-  RowFormat { columns, row_size, offsets }
+  Row { values }
 }
 
-// A view of one stored row.
-pub data Row { format: read RowFormat, bytes: [u8] }
-
-pub fn Row.value(self, column: Size) -> Value {
-  at = @format.offsets[column]
-  match @format.columns[column].kind {
-    :number => :number(Int.wrap(@bytes.load_le64(at)))
-    :date => :number(i32.wrap(@bytes.load_le32(at)))
-    :text(_) => :text(@bytes[at + 2..at + 2 + Int(@bytes.load_le16(at))])
-  }
-}
-
-pub fn Row.cell(self, column: Size) -> Text {
-  match @value(column) {
-    :number(number) => @format.columns[column].format_number(number)
+pub fn Column.format(self, value: Value) -> Text {
+  match value {
+    :number(number) => @format_number(number)
     :text(bytes) => bytes.utf8() else panic("only UTF-8 is stored")
   }
 }

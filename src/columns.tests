@@ -10,17 +10,13 @@ test "a bad declaration is refused" {
   expect Column.parse(declaration) fails Refusal { .. }
 }
 
-fn sample_format() -> RowFormat {
-  RowFormat(["note:text:6", "line:number", "day:date"].map(text => Column.parse(text)))
-}
-
 fn stored_and_read(cells: [Text]) -> List<Text> {
-  format = sample_format()
-  var bytes = List<u8>()
-  for at, cell in cells { format.columns[at].encode(cell, edit bytes) }
-  expect bytes.size == format.row_size
-  row = Row { format, bytes }
-  List.filled_by(cells.size, column => row.cell(column))
+  columns = ["note:text:6", "line:number", "day:date"].map(text => Column.parse(text))
+  var stored = List<u8>()
+  for at, cell in cells { columns[at].encode(cell, edit stored) }
+  expect stored.size == 20
+  row = Row.decode(stored, columns)
+  List.filled_by(cells.size, at => columns[at].format(row.values[at]))
 }
 
 test "a row reads back as it was written" (note: Text, line: Int, day: time.Date) {

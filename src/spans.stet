@@ -1,6 +1,6 @@
 // A span is a set of one column's values. It describes both what a block may hold and what a query
 // asks for, so comparing two spans says whether a block has to be read.
-import ./columns { Column, Value }
+import ./columns { Column, Row, Value }
 
 // A range includes both of its ends.
 pub type Span = range(low: Int, high: Int) | text(Text)
@@ -10,6 +10,10 @@ pub fn Span.has(self, value: Value) -> Bool {
     :range(low, high) => value is :number(number) and low <= number <= high
     :text(text) => value is :text(bytes) and bytes == text.bytes
   }
+}
+
+pub fn Span.has_column(self, row: Row, column: Size) -> Bool {
+  row.values.get(column) is some(value) and @has(value)
 }
 
 pub fn Span.overlaps(self, other: Span) -> Bool {

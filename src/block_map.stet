@@ -1,0 +1,124 @@
+// Which blocks are in use, what each one holds, and the indexes that point to them.
+import ./combinations { Combination }
+import ./spans { Span }
+
+// A block's position in the file of pages.
+pub type BlockId = Size
+
+// `checksum` covers the bytes of the block's rows, which fill its slots from the first.
+pub data Block { combination: Combination, rows: Size, checksum: u32 }
+
+// One attribute's index, which has an entry for each block and none for a row.
+pub type Index { pub readonly column: Size, pub readonly entries: Map<Span, Set<BlockId>> = Map() }
+
+pub fn Index.lists(self, span: Span, id: BlockId) -> Bool {
+  @entries.get(span) is some(ids) and ids.has(id)
+}
+
+fn Index.add(edit self, span: Span, id: BlockId) {
+  claim @column == old @column
+  claim every other_span: Span, other: BlockId {
+    @lists(other_span, other)
+      == ((old self).lists(other_span, other) or (other_span == span and other == id))
+  }
+
+  @entries.get_or_insert(span, Set()).add(id)
+}
+
+fn Index.remove(edit self, span: Span, id: BlockId) {
+  claim @column == old @column
+  claim every other_span: Span, other: BlockId {
+    @lists(other_span, other)
+      == ((old self).lists(other_span, other) and not (other_span == span and other == id))
+  }
+
+  edit ids = @entries.get(span) else return
+  ids.swap_remove(id)
+  if ids.is_empty() { _ = @entries.swap_remove(span) }
+}
+
+spec fn has_bucket(block: Block, at: Int, column: Size, span: Span) -> Bool {
+  block.combination.get(at) is some(bucket) and bucket.column == column and bucket.span == span
+}
+
+// Says that the index of the attribute at position `at` lists each block under its own bucket, and
+// lists nothing else.
+spec fn agrees(index: Index, at: Int, blocks: Map<BlockId, Block>) -> Bool {
+  every span: Span, id: BlockId {
+    index.lists(span, id)
+      == (blocks.get(id) is some(block) and has_bucket(block, at, index.column, span))
+  }
+}
+
+// Says that a block has one bucket for each index.
+fn Block.suits(self, indexes: [Index]) -> Bool {
+  @combination.size == indexes.size
+    and every at, index in indexes { @combination[at].column == index.column }
+}
+
+// `unfilled` indexes whole combinations, and gives the block where the next row of each one goes.
+pub type BlockMap {
+  pub readonly rows_per_block: Size,
+  pub readonly blocks: Map<BlockId, Block>,
+  pub readonly indexes: List<Index>,
+  pub readonly unfilled: Map<Combination, BlockId>,
+}
+  claim every _, block in @blocks { block.suits(@indexes) }
+  claim every at, index in @indexes { agrees(index, at, @blocks) }
+  // An empty block is never kept.
+  claim every _, block in @blocks { 1 <= block.rows <= @rows_per_block }
+  // So all of a combination's blocks are full, apart from one at most.
+  claim every id, block in @blocks {
+    if block.rows < @rows_per_block { @unfilled.get(block.combination) == id }
+  }
+  claim every combination, id in @unfilled {
+    @blocks.get(id) is some(block)
+      and block.combination == combination
+      and block.rows < @rows_per_block
+  }
+
+// `columns` are the attributes' columns.
+pub fn BlockMap.new(columns: [Size], rows_per_block: Size) -> BlockMap {
+  indexes = columns.map(column => Index { column })
+  BlockMap { rows_per_block, blocks: Map(), indexes, unfilled: Map() }
+}
+
+// A block can't be claimed twice, and a combination can't start a block while it has one with room.
+pub fn BlockMap.can_add(self, id: BlockId, block: Block) -> Bool {
+  not @blocks.has(id)
+    and 1 <= block.rows <= @rows_per_block
+    and (block.rows == @rows_per_block or not @unfilled.has(block.combination))
+    and block.suits(@indexes)
+}
+
+pub fn BlockMap.add(edit self, id: BlockId, take block: Block) {
+  require @can_add(id, block)
+  claim @blocks.get(id) == old block
+  claim every other: BlockId {
+    other == id or @blocks.get(other) == (old @blocks).get(other)
+  }
+
+  for at, edit index in @indexes { index.add(block.combination[at].span, id) }
+  if block.rows < @rows_per_block { @unfilled[block.combination] = id }
+  @blocks[id] = block
+}
+
+pub fn BlockMap.remove(edit self, id: BlockId) -> Block? {
+  claim result == (old @blocks).get(id) and not @blocks.has(id)
+  claim every other: BlockId {
+    other == id or @blocks.get(other) == (old @blocks).get(other)
+  }
+
+  block = try @blocks.swap_remove(id)
+  for at, edit index in @indexes { index.remove(block.combination[at].span, id) }
+  if block.rows < @rows_per_block { _ = @unfilled.swap_remove(block.combination) }
+  block
+}
+
+pub fn BlockMap.ids(self) -> List<BlockId> { @blocks.keys().sorted() }
+
+pub fn BlockMap.row_count(self) -> Size {
+  var rows: Size = 0
+  for _, block in @blocks { rows += block.rows }
+  rows
+}

@@ -1,0 +1,32 @@
+// A combination is one bucket for each of a table's attributes. A block keeps the buckets
+// themselves, and not the grouping that they came from, so blocks of several groupings can live
+// side by side, and a query needn't know that a regrouping is under way.
+import ./columns { Column, Row }
+import ./definition { Definition, Grouping }
+import ./spans { Span }
+
+pub data Bucket { column: Size, span: Span }
+pub type Combination = List<Bucket>
+
+pub fn belongs(row: Row, combination: [Bucket]) -> Bool {
+  combination.all(bucket => bucket.span.has_column(row, bucket.column))
+}
+
+pub fn combination_of(row: Row, definition: Definition, grouping: Grouping) -> Combination {
+  claim belongs(row, result)
+
+  var combination = List<Bucket>()
+  for at, attribute in definition.attributes {
+    span = attribute.grains[grouping[at]].bucket_of(row.values[attribute.column])
+    combination.push(Bucket { column: attribute.column, span })
+  }
+
+  combination
+}
+
+// Returns text such as "line=3 day=2027-01-04..2027-01-10".
+pub fn combination_label(combination: [Bucket], columns: [Column]) -> Text {
+  combination
+    .map(bucket => "{columns[bucket.column].name}={bucket.span.label(columns[bucket.column])}")
+    .join(" ")
+}

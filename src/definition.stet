@@ -1,0 +1,95 @@
+// What's fixed when a table is created: its columns, the attributes that choose a row's block, and
+// the size of a block.
+import ./columns { Column }
+import ./grains { Grain, usual_grains }
+import ./problems { refusal }
+
+pub type PageSize = Int where 1 <= it <= 1 << 20
+pub type PageCount = Int where 1 <= it <= 1024
+pub type Percent = Int where 0 <= it <= 100
+
+// A column that rows are grouped by, and the grains that it offers, finest first.
+pub data Attribute { column: Size, grains: List<Grain> }
+
+pub data Definition {
+  columns: List<Column>,
+  attributes: List<Attribute>,
+  page_size: PageSize,
+  block_pages: PageCount,
+  waste_limit: Percent,
+}
+
+// For each attribute, the position of a grain among those that it offers.
+pub type Grouping = List<Size>
+
+// `columns` are declarations such as "day:date", and `attributes` are such as "day" or "line:1,10".
+pub fn Definition.parse(
+  columns: [Text],
+  attributes: [Text],
+  page_size: PageSize,
+  block_pages: PageCount,
+  waste_limit: Percent,
+) -> Definition {
+  var definition = Definition { columns: [], attributes: [], page_size, block_pages, waste_limit }
+  for declaration in columns { definition.add_column(Column.parse(declaration)) }
+  for declaration in attributes { definition.add_attribute(declaration) }
+  if attributes.is_empty() { fail refusal("a table needs a column to group by") }
+
+  row_size = definition.row_size()
+  if row_size > page_size {
+    fail refusal("a row takes {row_size} bytes, and a page has only {page_size}")
+  }
+
+  definition
+}
+
+fn Definition.add_column(edit self, take column: Column) {
+  if @columns.any(other => other.name == column.name) {
+    fail refusal("there are two columns named {column.name}")
+  }
+
+  @columns.push(column)
+}
+
+fn Definition.add_attribute(edit self, declaration: Str) {
+  (name, listed) = declaration.cut(':')
+  column = @column_named(name)
+  if @attributes.any(other => other.column == column) { fail refusal("{name} is grouped by twice") }
+
+  grains = match listed {
+    some(list) => list.split(',').map(text => Grain.parse(text, @columns[column]))
+    none => usual_grains(@columns[column].kind)
+  }
+
+  for at in 1..grains.size {
+    if grains[at - 1].breadth() >= grains[at].breadth() {
+      fail refusal("list each grain of {name} once, from the finest to the widest")
+    }
+  }
+
+  @attributes.push(Attribute { column, grains })
+}
+
+pub fn Definition.column_named(self, name: Str) -> Size {
+  @columns.find_where(column => column.name == name)
+    else fail refusal("there's no column named {name}")
+}
+
+pub fn Definition.row_size(self) -> Size { @columns.sum(column => column.kind.stored_size()) }
+
+// No row straddles two pages.
+pub fn Definition.rows_per_page(self) -> Size { @page_size / @row_size() }
+
+pub fn Definition.rows_per_block(self) -> Size { @rows_per_page() * @block_pages }
+
+pub fn Definition.finest_grouping(self) -> Grouping { List.filled(@attributes.size, 0) }
+
+// Returns text such as "line:1 day:week defect:exact".
+pub fn Definition.grouping_label(self, grouping: Grouping) -> Text {
+  var parts = List<Text>()
+  for at, attribute in @attributes {
+    parts.push("{@columns[attribute.column].name}:{attribute.grains[grouping[at]].label()}")
+  }
+
+  parts.join(" ")
+}
