@@ -1,0 +1,41 @@
+// A table's folder, which holds two files: `pages` has the blocks, and `catalog` says what's in
+// them. Queries share a lock on `pages`, and a change has it alone.
+import io
+import system
+import ./catalog { Catalog }
+import ./definition { Definition }
+import ./problems { refusal }
+
+pub type Store { folder: Path, file: io.File, pub readonly catalog: Catalog }
+
+pub fn create(folder: Path, take definition: Definition) {
+  io.make_folders(folder)
+  io.sync_parent(folder)  // A run that was killed may have made the folder and not synced it.
+  file = io.open_to_write("{folder}/pages")
+  take_turn(folder, file, shared: false)
+  if io.exists("{folder}/catalog") or file.size() > 0 {
+    fail refusal("there's already a table in that folder")
+  }
+
+  var catalog = Catalog(definition)
+  io.save("{folder}/catalog", catalog.next_checkpoint())
+}
+
+// The table can't change until the result is dropped.
+pub fn Store.open_to_read(folder: Path) -> Store {
+  require_table(folder)
+  file = io.open("{folder}/pages")
+  take_turn(folder, file, shared: true)
+  Store { folder, file, catalog: Catalog.recover(io.read("{folder}/catalog")) }
+}
+
+fn require_table(folder: Path) {
+  if not io.exists("{folder}/catalog") { fail refusal("there's no table in that folder") }
+}
+
+// Locks aren't given out in order, so whoever is waiting for one holds the folder's lock as a
+// turnstile. Without it, a stream of queries could keep a change out for good, or the reverse.
+fn take_turn(folder: Path, pages: io.File, shared: Bool) {
+  _turnstile = io.lock("{folder}/")
+  pages.lock(shared: shared)
+}
