@@ -122,3 +122,10 @@ pub fn BlockMap.row_count(self) -> Size {
   for _, block in @blocks { rows += block.rows }
   rows
 }
+
+// How many blocks the file needs room for, which is one more than the highest in use.
+pub fn BlockMap.extent(self) -> Size {
+  var extent: Size = 0
+  for id, _ in @blocks { extent = max(extent, id + 1) }
+  extent
+}

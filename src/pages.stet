@@ -1,0 +1,54 @@
+// The file of pages. A block is a run of neighboring pages, and each page has slots for whole rows.
+// Rows are only ever written past a block's last one, so no write can harm a row that's saved.
+import crc
+import io
+import ./block_map { Block, BlockId }
+import ./definition { Definition }
+import ./problems { damage }
+
+pub type Pages { page_size: Size, block_size: Size, row_size: Size, rows_per_page: Size }
+
+pub fn Pages.new(definition: Definition) -> Pages {
+  Pages {
+    page_size: definition.page_size,
+    block_size: definition.page_size * definition.block_pages,
+    row_size: definition.row_size(),
+    rows_per_page: definition.rows_per_page(),
+  }
+}
+
+fn Pages.slot_offset(self, slot: Size) -> Size {
+  slot / @rows_per_page * @page_size + slot % @rows_per_page * @row_size
+}
+
+// Returns the block's rows, end to end.
+pub fn Pages.read(self, file: io.File, id: BlockId, block: Block) -> List<u8> {
+  used = file.read_exact(id * @block_size, @slot_offset(block.rows - 1) + @row_size)
+    else fail damage("block {id} is cut short")
+
+  var rows = List<u8>()
+  for page in used.chunks(@page_size) { rows.extend(page.first_items(@rows_per_page * @row_size)) }
+  if crc.crc32c(0, rows) != block.checksum { fail damage("block {id} fails its checksum") }
+  rows
+}
+
+// Writes rows to the block's next slots. They aren't durable until the file is synced.
+pub fn Pages.append(self, file: io.File, id: BlockId, edit block: Block, rows: [u8]) {
+  require @slot_offset(block.rows + rows.size / @row_size) <= @block_size
+
+  start = @slot_offset(block.rows)
+  var out = List<u8>()
+  for row in rows.chunks(@row_size) {
+    out.grow_to(@slot_offset(block.rows) - start, 0)
+    out.extend(row)
+    block.rows += 1
+  }
+
+  block.checksum = crc.crc32c(block.checksum, rows)
+  file.write_at(id * @block_size + start, out)
+}
+
+// Gives the room after the first `blocks` blocks back to the file system.
+pub fn Pages.trim(self, file: io.File, blocks: Size) {
+  if file.size() > blocks * @block_size { file.resize(blocks * @block_size) }
+}
