@@ -2,10 +2,11 @@
 import cli
 import io
 import system
+import ./csv_rows
 import ./definition { Definition, PageCount, PageSize, Percent }
-import ./problems { Damage, Refusal }
+import ./problems { Damage, Refusal, Unconfirmed }
 import ./reports
-import ./store { Store }
+import ./store { Store, Writer }
 
 // Keeps a table whose rows are stored in blocks, by their combination of chosen attributes.
 data Options { folder: cli.File, command: Command }
@@ -14,6 +15,8 @@ Options is cli.Cli { folder as "TABLE", command as "COMMAND" }
 
 type Command =
   | create(columns: Words, Create)  // make a table of NAME:number, NAME:date, NAME:text:BYTES
+  | insert(file: cli.File?)         // add all the rows of a CSV file or standard input, or none
+  | query                           // print rows as CSV
   | status                          // describe the table
 
 type Words = List<Text> where it.size > 0
@@ -36,9 +39,30 @@ fn create(folder: Path, columns: [Text], options: Create) {
   store.create(folder, Definition.parse(columns, attributes, page_size, block_pages, waste_limit))
 }
 
+fn insert(folder: Path, file: Path?) {
+  var input = csv_rows.Input.open(file), writer = Writer.open(folder)
+  columns = writer.store.catalog.definition.columns
+  count = input.each_row(columns, stored => writer.add_row(stored))
+  writer.commit()
+  Console.print("inserted {count.with_noun("row", "rows")}")
+}
+
+fn query(folder: Path) {
+  opened = Store.open_to_read(folder)
+  columns = opened.catalog.definition.columns
+  io.with_stdout(print => {
+    print(csv_rows.header_line(columns))
+    for id in opened.catalog.map.ids() {
+      opened.each_row_in(id, row => print(csv_rows.row_line(row, columns)))
+    }
+  })
+}
+
 fn run(folder: Path, command: Command) {
   match command {
     :create(columns, options) => create(folder, columns, options)
+    :insert(file) => insert(folder, file?.path())
+    :query => query(folder)
     :status => Console.print(reports.status(Store.open_to_read(folder).catalog))
   }
 }
@@ -53,6 +77,7 @@ fn main() -> u8 {
     return match failure {
       Refusal(refusal) => report(1, refusal.message)
       io.Error(error) => report(3, error.unquoted())
+      Unconfirmed(change) => report(3, "the change may not be saved: {change.cause.unquoted()}")
       Damage(damage) => report(4, "the table is damaged: {damage.message}")
     }
   }

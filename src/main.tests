@@ -1,5 +1,7 @@
 // These tests run the real main on a simulated machine.
-import server/scenarios { CommandResult, read_file_bytes, run_command, write_file }
+import server/scenarios {
+  CommandResult, check_all_or_nothing, read_file_bytes, run_command, write_file,
+}
 
 // A row takes 20 bytes, so a block has two pages of two rows, and each page has 5 bytes to spare.
 const create_defects = "t create line:number day:date defect:text:6 --by line:1,10 --by day:day,week,month --by defect --page-size 45 --block-pages 2"
@@ -20,6 +22,44 @@ fn with_empty_table(scene: fn()) {
     expect output(create_defects) == ""
     scene()
   })
+}
+
+const header = "line,day,defect\n"
+
+// 2027-01-04 is a Monday. The first combination needs two blocks, and the others one each.
+const sample = """
+  1,2027-01-04,dent
+  1,2027-01-04,dent
+  1,2027-01-04,dent
+  1,2027-01-04,dent
+  1,2027-01-04,dent
+  1,2027-01-05,dent
+  1,2027-01-06,dent
+  1,2027-01-11,dent
+  2,2027-01-04,chip
+  2,2027-01-05,chip
+
+  """
+
+fn with_sample_table(scene: fn()) {
+  with_empty_table(() => {
+    expect output("t insert", header + sample) == "inserted 10 rows\n"
+    scene()
+  })
+}
+
+// The rows that a query prints, which come in no set order.
+fn rows_of(arguments: Str) -> List<Text> {
+  lines_of(output(arguments).strip_prefix(header) else panic("a query prints the header"))
+}
+
+fn lines_of(text: Str) -> List<Text> { text.lines().map(line => "{line}").sorted() }
+
+// Returns the line of the status that has this label.
+fn status_of(label: Str) -> Text {
+  status = output("t status")
+  line = status.lines().first_where(line => line.starts_with(label)) else panic("no such label")
+  line.trim_prefix(label).trim()
 }
 
 fn flip_bit(path: Str, at: Size) {
@@ -55,5 +95,64 @@ test "a damaged catalog is reported" with scenarios {
     flip_bit("t/catalog", each(0, 10, 40))
     expect run_command("t status")
       == failure(4, "the table is damaged: the catalog's checkpoint fails its checksum")
+  })
+}
+
+test "rows of one combination share blocks" with scenarios {
+  with_sample_table(() => {
+    expect rows_of("t query") == lines_of(sample)
+    expect status_of("rows") == "10" and status_of("blocks") == "7"
+  })
+}
+
+test "an insert claims a block only when its combination's are full" with scenarios {
+  with_sample_table(() => {
+    write_file("three.csv", header + "1,2027-01-04,dent\n".repeat(3))
+    expect output("t insert three.csv") == "inserted 3 rows\n"
+    expect status_of("blocks") == "7"
+    expect output("t insert", header + "1,2027-01-04,dent") == "inserted 1 row\n"
+    expect status_of("blocks") == "8"
+  })
+}
+
+test "CSV may have quotes, CR LF and its columns in any order" with scenarios {
+  with_empty_table(() => {
+    _ = output("t insert", "defect,line,day\r\n\"a,\"\"\nb\",-3,2027-01-04\r\n")
+    expect output("t query") == header + "-3,2027-01-04,\"a,\"\"\nb\"\n"
+  })
+}
+
+test "one bad row refuses the whole insert" with scenarios {
+  (input, message) = each(
+    ("{header}{sample}1,2027-02-30,dent", "line 12: day needs a date such as 2027-01-31"),
+    ("{header}1,2027-01-04,scratch", "line 2: defect has room for only 6 bytes"),
+    ("{header}1,2027-01-04", "line 2: a row has a different number of cells than the header"),
+    ("{header}1,2027-01-04,\"dent\n", "line 2: a quote isn't closed"),
+    (sample, "the first line has to name the table's columns, as in line,day,defect"),
+  )
+  with_empty_table(() => {
+    expect run_command("t insert", input: input) == failure(1, message)
+    expect output("t query") == header
+  })
+}
+
+test "a damaged block is reported, and its rows aren't printed" with scenarios {
+  with_sample_table(() => {
+    flip_bit("t/pages", 0)
+    expect run_command("t query") == CommandResult {
+      ..failure(4, "the table is damaged: block 0 fails its checksum"),
+      stdout: header,
+    }
+  })
+}
+
+test "whatever fails, an insert happens whole or not at all" with scenarios {
+  with_sample_table(() => {
+    check_all_or_nothing(
+      "t insert",
+      input: header + sample,
+      reads: ["t query", "t status"],
+      ignored_files: ["t/pages"],
+    )
   })
 }

@@ -3,13 +3,22 @@
 import crc
 import io
 import ./block_map { Block, BlockId }
+import ./columns { Column, Row }
+import ./combinations { belongs }
 import ./definition { Definition }
 import ./problems { damage }
 
-pub type Pages { page_size: Size, block_size: Size, row_size: Size, rows_per_page: Size }
+pub type Pages {
+  columns: List<Column>,
+  page_size: Size,
+  block_size: Size,
+  row_size: Size,
+  rows_per_page: Size,
+}
 
 pub fn Pages.new(definition: Definition) -> Pages {
   Pages {
+    columns: definition.columns,
     page_size: definition.page_size,
     block_size: definition.page_size * definition.block_pages,
     row_size: definition.row_size(),
@@ -35,6 +44,7 @@ pub fn Pages.read(self, file: io.File, id: BlockId, block: Block) -> List<u8> {
 // Writes rows to the block's next slots. They aren't durable until the file is synced.
 pub fn Pages.append(self, file: io.File, id: BlockId, edit block: Block, rows: [u8]) {
   require @slot_offset(block.rows + rows.size / @row_size) <= @block_size
+  require rows.chunks(@row_size).all(row => belongs(Row.decode(row, @columns), block.combination))
 
   start = @slot_offset(block.rows)
   var out = List<u8>()
@@ -44,11 +54,15 @@ pub fn Pages.append(self, file: io.File, id: BlockId, edit block: Block, rows: [
     block.rows += 1
   }
 
+  // A block is written in full when it's claimed, so the file has no gaps (see `trim`).
+  if start == 0 { out.grow_to(@block_size, 0) }
   block.checksum = crc.crc32c(block.checksum, rows)
   file.write_at(id * @block_size + start, out)
 }
 
-// Gives the room after the first `blocks` blocks back to the file system.
+// Gives the room after the first `blocks` blocks back to the file system. A change has to
+// start with this too. If a sync has failed, a disk may never again save the parts of the file that
+// were new to it, unless they're cut off first.
 pub fn Pages.trim(self, file: io.File, blocks: Size) {
   if file.size() > blocks * @block_size { file.resize(blocks * @block_size) }
 }

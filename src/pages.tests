@@ -13,7 +13,7 @@ test "rows fill a block's slots, and none straddles two pages" {
   var block = Block { combination: [], rows: 0, checksum: 0 }
   small_pages().append(file, 1, edit block, "aaaa")
   small_pages().append(file, 1, edit block, "bbbbcccc")
-  expect file.read_all()[18..] == "aaaabbbb\0cccc".bytes
+  expect file.read_all()[18..] == "aaaabbbb\0cccc\0\0\0\0\0".bytes
   expect small_pages().read(file, 1, block) == "aaaabbbbcccc".bytes
 }
 

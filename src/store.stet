@@ -1,12 +1,19 @@
 // A table's folder, which holds two files: `pages` has the blocks, and `catalog` says what's in
 // them. Queries share a lock on `pages`, and a change has it alone.
+part writer
+
 import io
 import system
+import ./block_map { Block, BlockId }
 import ./catalog { Catalog }
+import ./columns { Row }
+import ./combinations { Combination, combination_of }
 import ./definition { Definition }
-import ./problems { refusal }
+import ./free_blocks { FreeBlocks }
+import ./pages { Pages }
+import ./problems { Unconfirmed, refusal }
 
-pub type Store { folder: Path, file: io.File, pub readonly catalog: Catalog }
+pub type Store { folder: Path, file: io.File, pages: Pages, pub readonly catalog: Catalog }
 
 pub fn create(folder: Path, take definition: Definition) {
   io.make_folders(folder)
@@ -26,7 +33,24 @@ pub fn Store.open_to_read(folder: Path) -> Store {
   require_table(folder)
   file = io.open("{folder}/pages")
   take_turn(folder, file, shared: true)
-  Store { folder, file, catalog: Catalog.recover(io.read("{folder}/catalog")) }
+  Store.load(folder, file)
+}
+
+fn Store.load(folder: Path, take file: io.File) -> Store {
+  catalog = Catalog.recover(io.read("{folder}/catalog"))
+  Store { folder, file, pages: Pages(catalog.definition), catalog }
+}
+
+// Returns the stored rows of a block that's in use, end to end.
+pub fn Store.read_block(self, id: BlockId) -> List<u8> {
+  @pages.read(@file, id, @catalog.map.blocks[id])
+}
+
+pub fn Store.each_row_in<E>(self, id: BlockId, visit: fn(Row) fails E) {
+  rows = @read_block(id)
+  for stored in rows.chunks(@catalog.definition.row_size()) {
+    visit(Row.decode(stored, @catalog.definition.columns))
+  }
 }
 
 fn require_table(folder: Path) {

@@ -1,0 +1,71 @@
+// Changes a table. New rows only go to room that the saved catalog calls empty, and they're synced
+// before a catalog points to them. So a change takes effect all at once, when it's committed, and
+// one that's cut short leaves nothing to undo.
+part of store
+
+// Rows wait in memory until they take this many bytes, so that a block is written in few pieces.
+const batch_size = 32 << 20
+
+// Has the table to itself until it's dropped. After a failure, it's only fit to be dropped.
+pub type Writer {
+  pub readonly store: Store,
+  free: FreeBlocks,
+  waiting: Map<Combination, List<u8>> = Map(),
+  waiting_size: Size = 0,
+}
+
+pub fn Writer.open(folder: Path) -> Writer {
+  require_table(folder)
+  file = io.open_to_write("{folder}/pages", create: false)
+  take_turn(folder, file, shared: false)
+
+  // A run that was killed may have replaced the catalog and not synced its name. If we reused the
+  // blocks that it released, a power cut could bring back a catalog that points to them.
+  io.sync(folder)
+  store = Store.load(folder, file)
+  store.trim()
+  Writer { free: FreeBlocks(store.catalog.map), store }
+}
+
+fn Store.trim(self) { @pages.trim(@file, @catalog.map.extent()) }
+
+// Adds a row, in its stored form, to its combination under the table's grouping.
+pub fn Writer.add_row(edit self, stored: [u8]) {
+  row = Row.decode(stored, @store.catalog.definition.columns)
+  combination = combination_of(row, @store.catalog.definition, @store.catalog.grouping)
+  @waiting.get_or_insert(combination, []).extend(stored)
+  @waiting_size += stored.size
+  if @waiting_size >= batch_size { @write_waiting() }
+}
+
+fn Writer.write_waiting(edit self) {
+  waiting = replace(edit @waiting, Map())
+  @waiting_size = 0
+  for combination, rows in waiting { @fill_blocks(combination, rows) }
+}
+
+// Fills the combination's block that has room, and then claims as many more as the rows need.
+fn Writer.fill_blocks(edit self, combination: Combination, rows: [u8]) {
+  row_size = @store.catalog.definition.row_size()
+  edit map = @store.catalog.map
+  var left = rows
+  while not left.is_empty() {
+    id = map.unfilled.get(combination) else @free.claim_lowest()
+    var block = map.remove(id) else Block { combination, rows: 0, checksum: 0 }
+    fitting = left.first_items((map.rows_per_block - block.rows) * row_size)
+    @store.pages.append(@store.file, id, edit block, fitting)
+    map.add(id, block)
+    left = left[fitting.size..]
+  }
+}
+
+// Makes the change durable, by saving a checkpoint.
+pub fn Writer.commit(edit self) {
+  @write_waiting()
+  @store.file.sync()
+  io.save("{@store.folder}/catalog", @store.catalog.next_checkpoint()) catch e {
+    fail Unconfirmed { cause: e }
+  }
+
+  @free.reuse_released()
+}
