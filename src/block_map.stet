@@ -1,5 +1,6 @@
 // Which blocks are in use, what each one holds, and the indexes that point to them.
 import ./combinations { Combination }
+import ./filters { Condition, Filter }
 import ./spans { Span }
 
 // A block's position in the file of pages.
@@ -35,6 +36,20 @@ fn Index.remove(edit self, span: Span, id: BlockId) {
   edit ids = @entries.get(span) else return
   ids.swap_remove(id)
   if ids.is_empty() { _ = @entries.swap_remove(span) }
+}
+
+// Returns the blocks whose buckets overlap the condition.
+fn Index.lookup(self, condition: Condition) -> Set<BlockId> {
+  claim every id: BlockId {
+    result.has(id) == any span, ids in @entries { condition.overlaps(span) and ids.has(id) }
+  }
+
+  var found = Set<BlockId>()
+  for span, ids in @entries {
+    if condition.overlaps(span) { found.add_all(ids) }
+  }
+
+  found
 }
 
 spec fn has_bucket(block: Block, at: Int, column: Size, span: Span) -> Bool {
@@ -113,6 +128,46 @@ pub fn BlockMap.remove(edit self, id: BlockId) -> Block? {
   for at, edit index in @indexes { index.remove(block.combination[at].span, id) }
   if block.rows < @rows_per_block { _ = @unfilled.swap_remove(block.combination) }
   block
+}
+
+// Returns the blocks that may hold a matching row, in the order of the file.
+pub fn BlockMap.find(self, filter: Filter) -> List<BlockId> {
+  claim every id: BlockId {
+    result.has(id) == (@blocks.get(id) is some(block) and filter.may_match(block.combination))
+  }
+
+  claim every at in 1..result.size { result[at - 1] < result[at] }
+
+  var found = Set.of(@blocks.keys())
+  for done, condition in filter.conditions {
+    invariant every id: BlockId {
+      found.has(id)
+        == (@blocks.get(id) is some(block)
+          and filter.conditions[..done].all(met => met.allows(block.combination)))
+    }
+
+    @narrow(edit found, condition)
+  }
+
+  found.keys().sorted()
+}
+
+// Keeps the blocks that the index of the condition's column points to, if it has an index.
+fn BlockMap.narrow(self, edit found: Set<BlockId>, condition: Condition) {
+  claim every id, block in @blocks {
+    found.has(id) == ((old found).has(id) and condition.allows(block.combination))
+  }
+
+  claim every id in found { (old found).has(id) }
+
+  for done, index in @indexes {
+    invariant every id in found { (old found).has(id) }
+    invariant every id, block in @blocks {
+      found.has(id) == ((old found).has(id) and condition.allows(block.combination[..done]))
+    }
+
+    if index.column == condition.column { found.retain_all(index.lookup(condition)) }
+  }
 }
 
 pub fn BlockMap.ids(self) -> List<BlockId> { @blocks.keys().sorted() }

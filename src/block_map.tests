@@ -40,3 +40,11 @@ test "a block that would break the map's rules can't be added" {
   expect not map.can_add(2, sample_block(2, "dent", each(0, 5)))
   expect not map.can_add(2, Block { combination: [], rows: 1, checksum: 0 })
 }
+
+test "the indexes' answers are intersected" {
+  line_1 = Condition { column: 2, choices: [:range(0, 1)] }
+  chip = Condition { column: 0, choices: [:text("chip")] }
+  unindexed = Condition { column: 1, choices: [:range(7, 7)] }
+  expect sample_map().find(Filter { conditions: [line_1, unindexed] }) == [0, 1, 5]
+  expect sample_map().find(Filter { conditions: [line_1, chip] }) == [5]
+}
