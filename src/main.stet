@@ -4,7 +4,9 @@ import io
 import system
 import ./csv_rows
 import ./definition { Definition, PageCount, PageSize, Percent }
+import ./filters { Filter }
 import ./problems { Damage, Refusal, Unconfirmed }
+import ./queries { Tally }
 import ./reports
 import ./store { Store, Writer }
 
@@ -14,10 +16,10 @@ data Options { folder: cli.File, command: Command }
 Options is cli.Cli { folder as "TABLE", command as "COMMAND" }
 
 type Command =
-  | create(columns: Words, Create)  // make a table of NAME:number, NAME:date, NAME:text:BYTES
-  | insert(file: cli.File?)         // add all the rows of a CSV file or standard input, or none
-  | query                           // print rows as CSV
-  | status                          // describe the table
+  | create(columns: Words, Create)   // make a table of NAME:number, NAME:date, NAME:text:BYTES
+  | insert(file: cli.File?)          // add all the rows of a CSV file or standard input, or none
+  | query(terms: List<Text>, Query)  // print the rows where NAME=VALUE or NAME=LOW..HIGH
+  | status                           // describe the table
 
 type Words = List<Text> where it.size > 0
 
@@ -34,6 +36,11 @@ Create is cli.Cli {
   waste_limit as "--waste-limit PERCENT"
 }
 
+data Query {
+  count: Bool,    // print only how many rows match
+  explain: Bool,  // say on standard error how many blocks were read
+}
+
 fn create(folder: Path, columns: [Text], options: Create) {
   Create { attributes, page_size, block_pages, waste_limit } = options
   store.create(folder, Definition.parse(columns, attributes, page_size, block_pages, waste_limit))
@@ -47,22 +54,37 @@ fn insert(folder: Path, file: Path?) {
   Console.print("inserted {count.with_noun("row", "rows")}")
 }
 
-fn query(folder: Path) {
+fn query(folder: Path, terms: [Text], options: Query) {
   opened = Store.open_to_read(folder)
+  filter = Filter.parse(terms, opened.catalog.definition)
+  tally = if options.count { print_count(opened, filter) } else { print_rows(opened, filter) }
+  if options.explain {
+    io.print_error("read {tally.blocks_read} of {opened.catalog.map.blocks.size} blocks")
+  }
+}
+
+fn print_count(opened: Store, filter: Filter) -> Tally {
+  tally = queries.count(opened, filter)
+  Console.print("{tally.rows}")
+  tally
+}
+
+fn print_rows(opened: Store, filter: Filter) -> Tally {
   columns = opened.catalog.definition.columns
+  var tally = Tally {}
   io.with_stdout(print => {
     print(csv_rows.header_line(columns))
-    for id in opened.catalog.map.ids() {
-      opened.each_row_in(id, row => print(csv_rows.row_line(row, columns)))
-    }
+    tally = queries.each_match(opened, filter, row => print(csv_rows.row_line(row, columns)))
   })
+
+  tally
 }
 
 fn run(folder: Path, command: Command) {
   match command {
     :create(columns, options) => create(folder, columns, options)
     :insert(file) => insert(folder, file?.path())
-    :query => query(folder)
+    :query(terms, options) => query(folder, terms, options)
     :status => Console.print(reports.status(Store.open_to_read(folder).catalog))
   }
 }

@@ -156,3 +156,24 @@ test "whatever fails, an insert happens whole or not at all" with scenarios {
     )
   })
 }
+
+test "a query reads only the blocks that the indexes point to" with scenarios {
+  with_sample_table(() => {
+    expect run_command("t query day=2027-01-05.. defect=chip --explain")
+      == CommandResult { stdout: header + "2,2027-01-05,chip\n", stderr: "read 1 of 7 blocks\n" }
+    expect run_command("t query line=1 day=..2027-01-05 --count --explain")
+      == CommandResult { stdout: "6\n", stderr: "read 0 of 7 blocks\n" }
+    expect output("t query defect=smear") == header
+    expect run_command("t query shift=1") == failure(1, "there's no column named shift")
+  })
+}
+
+test "a column with no index is tested row by row" with scenarios {
+  with_empty_table(() => {
+    _ = output("u create line:number day:date defect:text:6 --by line")
+    _ = output("u insert", header + sample)
+    expect rows_of("u query day=2027-01-05") == ["1,2027-01-05,dent", "2,2027-01-05,chip"]
+    expect run_command("u query line=1 day=2027-01-04 --count --explain")
+      == CommandResult { stdout: "5\n", stderr: "read 1 of 2 blocks\n" }
+  })
+}

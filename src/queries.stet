@@ -1,0 +1,36 @@
+// Finds and counts the rows that match a filter.
+import ./columns { Row }
+import ./filters { Filter }
+import ./store { Store }
+
+// How many rows matched, and how many blocks had to be read to find them.
+pub data Tally { rows: Size = 0, blocks_read: Size = 0 }
+
+pub fn each_match<E>(store: Store, filter: Filter, visit: fn(Row) fails E) -> Tally {
+  var tally = Tally {}
+  for id in store.catalog.map.find(filter) {
+    tally.blocks_read += 1
+    store.each_row_in(id, row => if filter.matches(row) {
+      tally.rows += 1
+      visit(row)
+    })
+  }
+
+  tally
+}
+
+// Blocks that the filter covers are counted from the catalog.
+pub fn count(store: Store, filter: Filter) -> Tally {
+  var tally = Tally {}
+  for id in store.catalog.map.find(filter) {
+    block = store.catalog.map.blocks[id]
+    if filter.covers(block.combination) {
+      tally.rows += block.rows
+    } else {
+      tally.blocks_read += 1
+      store.each_row_in(id, row => if filter.matches(row) { tally.rows += 1 })
+    }
+  }
+
+  tally
+}
