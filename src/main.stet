@@ -4,6 +4,7 @@ import io
 import system
 import ./csv_rows
 import ./definition { Definition, PageCount, PageSize, Percent }
+import ./deletion
 import ./filters { Filter }
 import ./problems { Damage, Refusal, Unconfirmed }
 import ./queries { Tally }
@@ -19,6 +20,7 @@ type Command =
   | create(columns: Words, Create)   // make a table of NAME:number, NAME:date, NAME:text:BYTES
   | insert(file: cli.File?)          // add all the rows of a CSV file or standard input, or none
   | query(terms: List<Text>, Query)  // print the rows where NAME=VALUE or NAME=LOW..HIGH
+  | delete(terms: Words)             // remove the rows where NAME=VALUE or NAME=LOW..HIGH
   | status                           // describe the table
 
 type Words = List<Text> where it.size > 0
@@ -80,11 +82,18 @@ fn print_rows(opened: Store, filter: Filter) -> Tally {
   tally
 }
 
+fn delete(folder: Path, terms: [Text]) {
+  var writer = Writer.open(folder)
+  filter = Filter.parse(terms, writer.store.catalog.definition)
+  Console.print(reports.deletion(deletion.delete(edit writer, filter)))
+}
+
 fn run(folder: Path, command: Command) {
   match command {
     :create(columns, options) => create(folder, columns, options)
     :insert(file) => insert(folder, file?.path())
     :query(terms, options) => query(folder, terms, options)
+    :delete(terms) => delete(folder, terms)
     :status => Console.print(reports.status(Store.open_to_read(folder).catalog))
   }
 }

@@ -3,8 +3,11 @@ import server/scenarios {
   CommandResult, check_all_or_nothing, read_file_bytes, run_command, write_file,
 }
 
+const columns = "line:number day:date defect:text:6"
+const attributes = "--by line:1,10 --by day:day,week,month --by defect"
+
 // A row takes 20 bytes, so a block has two pages of two rows, and each page has 5 bytes to spare.
-const create_defects = "t create line:number day:date defect:text:6 --by line:1,10 --by day:day,week,month --by defect --page-size 45 --block-pages 2"
+const create_defects = "t create {columns} {attributes} --page-size 45 --block-pages 2"
 
 // Runs a command that has to succeed, and returns what it prints.
 fn output(arguments: Str, input: Str = "") -> Text {
@@ -48,12 +51,25 @@ fn with_sample_table(scene: fn()) {
   })
 }
 
+// Has the same rows in table u, which is grouped by line alone, and has three rows in a block.
+fn with_table_by_line(scene: fn()) {
+  scenarios.run(main, autostart: false, () => {
+    _ = output("u create {columns} --by line --page-size 20 --block-pages 3")
+    _ = output("u insert", header + sample)
+    scene()
+  })
+}
+
 // The rows that a query prints, which come in no set order.
 fn rows_of(arguments: Str) -> List<Text> {
   lines_of(output(arguments).strip_prefix(header) else panic("a query prints the header"))
 }
 
 fn lines_of(text: Str) -> List<Text> { text.lines().map(line => "{line}").sorted() }
+
+fn pages_size() -> Size {
+  read_file_bytes("t/pages")?.size else panic("the file exists")
+}
 
 // Returns the line of the status that has this label.
 fn status_of(label: Str) -> Text {
@@ -169,11 +185,51 @@ test "a query reads only the blocks that the indexes point to" with scenarios {
 }
 
 test "a column with no index is tested row by row" with scenarios {
-  with_empty_table(() => {
-    _ = output("u create line:number day:date defect:text:6 --by line")
-    _ = output("u insert", header + sample)
+  with_table_by_line(() => {
     expect rows_of("u query day=2027-01-05") == ["1,2027-01-05,dent", "2,2027-01-05,chip"]
     expect run_command("u query line=1 day=2027-01-04 --count --explain")
-      == CommandResult { stdout: "5\n", stderr: "read 1 of 2 blocks\n" }
+      == CommandResult { stdout: "5\n", stderr: "read 3 of 4 blocks\n" }
+  })
+}
+
+test "dropping a day frees its blocks without reading them" with scenarios {
+  with_sample_table(() => {
+    flip_bit("t/pages", 0)  // Reading this block, which is one of the day's, would now fail.
+    expect output("t delete day=2027-01-04") == "deleted 6 rows: 3 blocks freed unread, 0 read\n"
+    expect rows_of("t query") == lines_of(sample).filter(row => not row.contains("01-04"))
+  })
+}
+
+test "freed blocks are claimed again, and those at the end leave the file" with scenarios {
+  with_sample_table(() => {
+    _ = output("t delete day=2027-01-06")
+    _ = output("t insert", header + "9,2027-03-01,smear")
+    expect pages_size() == 7 * 90
+    _ = output("t delete line=2")
+    expect pages_size() == 5 * 90
+  })
+}
+
+test "a deletion from inside blocks packs the rows that are left" with scenarios {
+  with_table_by_line(() => {
+    expect output("u delete day=2027-01-05 day=2027-01-11")
+      == "deleted 3 rows: 0 blocks freed unread, 4 read\n"
+    expect run_command("u query line=1 --explain").stderr == "read 2 of 3 blocks\n"
+    expect rows_of("u query")
+      == lines_of(sample).filter(row => not row.contains("01-05") and not row.contains("01-11"))
+  })
+}
+
+test "a deletion has to say which rows" with scenarios {
+  with_sample_table(() => {
+    expect run_command("t delete").exit_code == 2
+    expect run_command("t delete day=..") == failure(1, "the range of day has no ends")
+  })
+}
+
+test "whatever fails, a deletion happens whole or not at all" with scenarios {
+  with_table_by_line(() => {
+    command = each("u delete line=2", "u delete day=2027-01-05")
+    check_all_or_nothing(command, reads: ["u query", "u status"], ignored_files: ["u/pages"])
   })
 }

@@ -1,5 +1,6 @@
 // The text that the commands print.
 import ./catalog { Catalog }
+import ./deletion { Deletion }
 
 pub fn status(catalog: Catalog) -> Text {
   definition = catalog.definition
@@ -13,4 +14,9 @@ pub fn status(catalog: Catalog) -> Text {
     rows        {catalog.map.row_count()}
     blocks      {catalog.map.blocks.size}
     """
+}
+
+pub fn deletion(done: Deletion) -> Text {
+  dropped = done.blocks_dropped.with_noun("block", "blocks")
+  "deleted {done.rows.with_noun("row", "rows")}: {dropped} freed unread, {done.blocks_read} read"
 }

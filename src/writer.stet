@@ -38,6 +38,12 @@ pub fn Writer.add_row(edit self, stored: [u8]) {
   if @waiting_size >= batch_size { @write_waiting() }
 }
 
+// Takes a block that's in use out of the table, along with its rows.
+pub fn Writer.release(edit self, id: BlockId) -> Block {
+  @free.release(id)
+  @store.catalog.map.remove(id) else panic("only a block that's in use is released")
+}
+
 fn Writer.write_waiting(edit self) {
   waiting = replace(edit @waiting, Map())
   @waiting_size = 0
@@ -67,5 +73,7 @@ pub fn Writer.commit(edit self) {
     fail Unconfirmed { cause: e }
   }
 
-  @free.reuse_released()
+  // The change is saved, so this mustn't make it look as if it failed.
+  @store.trim() catch e { Log.line("couldn't give back the free blocks' room: {e}") }
+  @free = FreeBlocks(@store.catalog.map)
 }
