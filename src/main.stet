@@ -21,7 +21,8 @@ type Command =
   | insert(file: cli.File?)          // add all the rows of a CSV file or standard input, or none
   | query(terms: List<Text>, Query)  // print the rows where NAME=VALUE or NAME=LOW..HIGH
   | delete(terms: Words)             // remove the rows where NAME=VALUE or NAME=LOW..HIGH
-  | status                           // describe the table
+  | status                           // describe the table, and measure its waste
+  | blocks                           // list the blocks in use
 
 type Words = List<Text> where it.size > 0
 
@@ -94,6 +95,7 @@ fn run(folder: Path, command: Command) {
     :insert(file) => insert(folder, file?.path())
     :query(terms, options) => query(folder, terms, options)
     :delete(terms) => delete(folder, terms)
+    :blocks => Console.print(reports.blocks(Store.open_to_read(folder).catalog))
     :status => Console.print(reports.status(Store.open_to_read(folder).catalog))
   }
 }

@@ -87,11 +87,13 @@ fn flip_bit(path: Str, at: Size) {
 test "a new table is empty, and has its finest grouping" with scenarios {
   with_empty_table(() => {
     expect output("t status") == """
-      columns     line:number day:date defect:text:6
-      grouping    line:1 day:day defect:exact
-      block size  2 pages of 45 bytes, for 4 rows
-      rows        0
-      blocks      0
+      columns      line:number day:date defect:text:6
+      grouping     line:1 day:day defect:exact
+      block size   2 pages of 45 bytes, for 4 rows
+      rows         0
+      blocks       0
+      free blocks  0
+      waste        0.0%, within the limit of 25%
 
       """
   })
@@ -231,5 +233,22 @@ test "whatever fails, a deletion happens whole or not at all" with scenarios {
   with_table_by_line(() => {
     command = each("u delete line=2", "u delete day=2027-01-05")
     check_all_or_nothing(command, reads: ["u query", "u status"], ignored_files: ["u/pages"])
+  })
+}
+
+test "the waste is the share of empty slots in the claimed blocks" with scenarios {
+  with_sample_table(() => {
+    expect status_of("waste") == "64.3%, over the limit of 25%"
+    _ = output("t delete day=2027-01-05..2027-01-10")
+    expect status_of("waste") == "56.3%, over the limit of 25%"
+    expect status_of("free blocks") == "2"
+    expect output("t blocks") == """
+      block  rows  combination
+          0     4  line=1 day=2027-01-04 defect=dent
+          1     1  line=1 day=2027-01-04 defect=dent
+          4     1  line=1 day=2027-01-11 defect=dent
+          5     1  line=2 day=2027-01-04 defect=chip
+
+      """
   })
 }

@@ -1,19 +1,40 @@
 // The text that the commands print.
+import unicode
 import ./catalog { Catalog }
+import ./combinations { combination_label }
 import ./deletion { Deletion }
+import ./waste { Room }
 
 pub fn status(catalog: Catalog) -> Text {
   definition = catalog.definition
   columns = definition.columns.map(column => "{column.name}:{column.kind.label()}")
   pages = definition.block_pages.with_noun("page", "pages")
-  room = definition.rows_per_block().with_noun("row", "rows")
+  rows = definition.rows_per_block().with_noun("row", "rows")
+  room = Room.of_blocks(catalog.map)
+  verdict = if room.meets(definition.waste_limit) { "within" } else { "over" }
   """
-    columns     {columns.join(" ")}
-    grouping    {definition.grouping_label(catalog.grouping)}
-    block size  {pages} of {definition.page_size} bytes, for {room}
-    rows        {catalog.map.row_count()}
-    blocks      {catalog.map.blocks.size}
+    columns      {columns.join(" ")}
+    grouping     {definition.grouping_label(catalog.grouping)}
+    block size   {pages} of {definition.page_size} bytes, for {rows}
+    rows         {room.rows}
+    blocks       {catalog.map.blocks.size}
+    free blocks  {catalog.map.extent() - catalog.map.blocks.size}
+    waste        {room.waste_label()}, {verdict} the limit of {definition.waste_limit}%
     """
+}
+
+pub fn blocks(catalog: Catalog) -> Text {
+  var lines: List<List<Text>> = [["block", "rows", "combination"]]
+  for id in catalog.map.ids() {
+    block = catalog.map.blocks[id]
+    lines.push([
+      "{id}",
+      "{block.rows}",
+      combination_label(block.combination, catalog.definition.columns),
+    ])
+  }
+
+  unicode.format_table(lines, [:right, :right]).trim_suffix("\n")
 }
 
 pub fn deletion(done: Deletion) -> Text {
