@@ -24,6 +24,14 @@ pub fn combination_of(row: Row, definition: Definition, grouping: Grouping) -> C
   combination
 }
 
+// Returns the combination that the grouping gives to the lowest values of these buckets.
+pub fn regrouped(buckets: [Bucket], definition: Definition, grouping: Grouping) -> Combination {
+  List.filled_by(buckets.size, at => {
+    grain = definition.attributes[at].grains[grouping[at]]
+    Bucket { ..buckets[at], span: grain.bucket_of(buckets[at].span.lowest()) }
+  })
+}
+
 // Returns text such as "line=3 day=2027-01-04..2027-01-10".
 pub fn combination_label(combination: [Bucket], columns: [Column]) -> Text {
   combination

@@ -2,6 +2,7 @@
 import cli
 import io
 import system
+import ./advice
 import ./csv_rows
 import ./definition { Definition, PageCount, PageSize, Percent }
 import ./deletion
@@ -17,12 +18,13 @@ data Options { folder: cli.File, command: Command }
 Options is cli.Cli { folder as "TABLE", command as "COMMAND" }
 
 type Command =
-  | create(columns: Words, Create)   // make a table of NAME:number, NAME:date, NAME:text:BYTES
-  | insert(file: cli.File?)          // add all the rows of a CSV file or standard input, or none
+  | create(columns: Words, Create)  // make a table of NAME:number, NAME:date, NAME:text:BYTES
+  | insert(file: cli.File?)  // add all the rows of a CSV file or standard input, or none
   | query(terms: List<Text>, Query)  // print the rows where NAME=VALUE or NAME=LOW..HIGH
-  | delete(terms: Words)             // remove the rows where NAME=VALUE or NAME=LOW..HIGH
-  | status                           // describe the table, and measure its waste
-  | blocks                           // list the blocks in use
+  | delete(terms: Words)  // remove the rows where NAME=VALUE or NAME=LOW..HIGH
+  | status  // describe the table, and measure its waste
+  | blocks  // list the blocks in use
+  | advise(Advise)  // recommend the finest offered grouping that meets the waste limit
 
 type Words = List<Text> where it.size > 0
 
@@ -43,6 +45,12 @@ data Query {
   count: Bool,    // print only how many rows match
   explain: Bool,  // say on standard error how many blocks were read
 }
+
+data Advise {
+  waste_limit: Percent?,  // use this limit in place of the table's
+}
+
+Advise is cli.Cli { waste_limit as "--waste-limit PERCENT" }
 
 fn create(folder: Path, columns: [Text], options: Create) {
   Create { attributes, page_size, block_pages, waste_limit } = options
@@ -89,6 +97,15 @@ fn delete(folder: Path, terms: [Text]) {
   Console.print(reports.deletion(deletion.delete(edit writer, filter)))
 }
 
+fn advise(folder: Path, options: Advise) {
+  opened = Store.open_to_read(folder)
+  limit = options.waste_limit else opened.catalog.definition.waste_limit
+  forecasts = advice.forecasts(opened)
+  best = advice.recommend(forecasts, limit)
+  Console.print(reports.advice(opened.catalog, forecasts, best))
+  if best is none { fail advice.nothing_meets(limit) }
+}
+
 fn run(folder: Path, command: Command) {
   match command {
     :create(columns, options) => create(folder, columns, options)
@@ -96,6 +113,7 @@ fn run(folder: Path, command: Command) {
     :query(terms, options) => query(folder, terms, options)
     :delete(terms) => delete(folder, terms)
     :blocks => Console.print(reports.blocks(Store.open_to_read(folder).catalog))
+    :advise(options) => advise(folder, options)
     :status => Console.print(reports.status(Store.open_to_read(folder).catalog))
   }
 }

@@ -252,3 +252,42 @@ test "the waste is the share of empty slots in the claimed blocks" with scenario
       """
   })
 }
+
+test "the advice forecasts each offered grouping, and marks the finest that fits" with scenarios {
+  with_sample_table(() => {
+    expect output("t advise --waste-limit 40") == """
+      grouping                        combinations  blocks  waste
+      line:1 day:day defect:exact                6       7  64.3%  current
+      line:1 day:week defect:exact               3       4  37.5%  recommended
+      line:1 day:month defect:exact              2       3  16.7%
+      line:10 day:day defect:exact               6       7  64.3%
+      line:10 day:week defect:exact              3       4  37.5%
+      line:10 day:month defect:exact             2       3  16.7%
+
+      """
+    expect output("t advise")
+      .contains("line:1 day:month defect:exact              2       3  16.7%  recommended")
+  })
+}
+
+test "nothing is recommended if no grouping meets the limit" with scenarios {
+  with_sample_table(() => {
+    result = run_command("t advise --waste-limit 16")
+    expect not result.stdout.contains("recommended")
+    expect CommandResult { ..result, stdout: "" }
+      == failure(1, "no offered grouping meets the waste limit of 16%")
+  })
+}
+
+test "a week that straddles two months is counted in both" with scenarios {
+  with_empty_table(() => {
+    _ = output("u create day:date --by day:week,month --page-size 8 --block-pages 1")
+    _ = output("u insert", "day\n2027-03-31\n2027-04-01\n")
+    expect output("u advise") == """
+      grouping   combinations  blocks  waste
+      day:week              1       1   0.0%  current, recommended
+      day:month             2       2  50.0%
+
+      """
+  })
+}

@@ -1,5 +1,6 @@
 // The text that the commands print.
 import unicode
+import ./advice { Forecast }
 import ./catalog { Catalog }
 import ./combinations { combination_label }
 import ./deletion { Deletion }
@@ -40,4 +41,22 @@ pub fn blocks(catalog: Catalog) -> Text {
 pub fn deletion(done: Deletion) -> Text {
   dropped = done.blocks_dropped.with_noun("block", "blocks")
   "deleted {done.rows.with_noun("row", "rows")}: {dropped} freed unread, {done.blocks_read} read"
+}
+
+pub fn advice(catalog: Catalog, forecasts: [Forecast], best: Forecast?) -> Text {
+  var lines: List<List<Text>> = [["grouping", "combinations", "blocks", "waste"]]
+  for forecast in forecasts {
+    var marks = List<Text>()
+    if forecast.grouping == catalog.grouping { marks.push("current") }
+    if best == forecast { marks.push("recommended") }
+    lines.push([
+      catalog.definition.grouping_label(forecast.grouping),
+      "{forecast.combinations}",
+      "{forecast.blocks}",
+      forecast.room.waste_label(),
+      marks.join(", "),
+    ])
+  }
+
+  unicode.format_table(lines, [:left, :right, :right, :right]).trim_suffix("\n")
 }

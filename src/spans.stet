@@ -30,6 +30,13 @@ pub fn Span.covers(self, other: Span) -> Bool {
   }
 }
 
+pub fn Span.intersection(self, other: Span) -> Span {
+  require @overlaps(other)
+
+  (:range(low, high), :range(from, to)) = (self, other) else return self
+  :range(max(low, from), min(high, to))
+}
+
 pub fn Span.lowest(self) -> Value {
   match self {
     :range(low, _) => :number(low)

@@ -1,0 +1,51 @@
+// Counts a table's rows finely enough to tell how any offered grouping would divide them.
+import ./columns { Value }
+import ./combinations { Bucket, Combination, regrouped }
+import ./definition { Attribute, Definition, Grouping }
+import ./store { Store }
+
+// Each key is a set of rows that every offered grouping keeps together. Weeks straddle months, so
+// it may be finer than any one of them.
+pub data Census { counts: Map<Combination, Size> = Map() }
+
+// Only reads the blocks whose rows some offered grouping might part.
+pub fn Census.of(store: Store) -> Census {
+  attributes = store.catalog.definition.attributes
+  var census = Census {}
+  for id in store.catalog.map.ids() {
+    block = store.catalog.map.blocks[id]
+    key = common_buckets(attributes, at => block.combination[at].span.lowest())
+    if every at, bucket in key { bucket.span.covers(block.combination[at].span) } {
+      census.counts.get_or_insert(key, 0) += block.rows
+      continue
+    }
+
+    store.each_row_in(id, row => {
+      row_key = common_buckets(attributes, at => row.values[attributes[at].column])
+      census.counts.get_or_insert(row_key, 0) += 1
+    })
+  }
+
+  census
+}
+
+// For each attribute, returns what's common to its value's buckets in all of the offered grains.
+fn common_buckets(attributes: [Attribute], value_at: fn(Size) -> Value) -> Combination {
+  List.filled_by(attributes.size, at => {
+    value = value_at(at)
+    grains = attributes[at].grains
+    var span = grains[0].bucket_of(value)
+    for grain in grains[1..] { span = span.intersection(grain.bucket_of(value)) }
+    Bucket { column: attributes[at].column, span }
+  })
+}
+
+// Returns how many rows each of the grouping's combinations would have.
+pub fn Census.group_sizes(self, definition: Definition, grouping: Grouping) -> List<Size> {
+  var sizes = Map<Combination, Size>()
+  for key, rows in @counts {
+    sizes.get_or_insert(regrouped(key, definition, grouping), 0) += rows
+  }
+
+  sizes.values()
+}
