@@ -1,18 +1,32 @@
 // The catalog is all that a table knows apart from its rows. Its file starts with a checkpoint,
-// which is replaced atomically. The indexes aren't saved. They're built from the blocks as the
-// catalog is read, so no crash can leave them behind.
+// which is replaced atomically, and goes on with a journal of the steps that were taken since. The
+// indexes aren't saved. They're built from the blocks as the catalog is read, so no crash can leave
+// them behind.
 import bytes { Bytes }
 import ./block_map { Block, BlockId, BlockMap }
 import ./definition { Definition, Grouping }
 import ./frames { Frame }
-import ./problems { damage }
+import ./problems { Damage, damage }
 
-// New rows go by `grouping`. Each checkpoint has the next `generation`.
-pub data Catalog { definition: Definition, grouping: Grouping, map: BlockMap, generation: u64 = 0 }
+// New rows go by `grouping`. Each checkpoint has the next `generation`. `end` is where the file's
+// next step goes, and `has_journal` says that anything follows the checkpoint, even a torn step.
+pub data Catalog {
+  definition: Definition,
+  grouping: Grouping,
+  map: BlockMap,
+  generation: u64 = 0,
+  end: Size = 0,
+  has_journal: Bool = false,
+}
 
 data Checkpoint { definition: Definition, grouping: Grouping, blocks: Map<BlockId, Block> }
 
 Checkpoint is Bytes { is_saved = true }
+
+// The blocks that a step released, and what's now in the ones that it wrote to.
+data Step { released: List<BlockId>, written: Map<BlockId, Block> }
+
+Step is Bytes { is_saved = true }
 
 pub fn Catalog.new(take definition: Definition) -> Catalog {
   columns = definition.attributes.map(attribute => attribute.column)
@@ -22,27 +36,85 @@ pub fn Catalog.new(take definition: Definition) -> Catalog {
 
 // Returns the contents of a new catalog file.
 pub fn Catalog.next_checkpoint(edit self) -> List<u8> {
-  @generation += 1
   checkpoint = Checkpoint { definition: @definition, grouping: @grouping, blocks: @map.blocks }
-  Frame { generation: @generation, body: bytes.encode(checkpoint) }.encode(0)
+  @generation += 1
+  @end = 0
+  @has_journal = false
+  @next_frame(bytes.encode(checkpoint))
 }
 
-pub fn Catalog.recover(file: [u8]) -> Catalog {
-  frame = Frame.at(file, 0) else fail damage("the catalog's checkpoint fails its checksum")
-  checkpoint = bytes.try_decode<Checkpoint>(frame.body)
-    else fail damage("the catalog's checkpoint isn't one that this version can read")
+// Returns the bytes to add to the file for a step that has changed these blocks.
+pub fn Catalog.next_step(edit self, changed: Set<BlockId>) -> List<u8> {
+  var step = Step { released: [], written: Map() }
+  for id in changed {
+    if @map.blocks.get(id) is some(block) {
+      step.written[id] = block
+    } else {
+      step.released.push(id)
+    }
+  }
 
-  var catalog = Catalog(checkpoint.definition)
-  catalog.grouping = checkpoint.grouping
-  catalog.generation = frame.generation
-  for id, block in checkpoint.blocks { catalog.restore(id, block) }
+  @has_journal = true
+  @next_frame(bytes.encode(step))
+}
+
+fn Catalog.next_frame(edit self, body: [u8]) -> List<u8> {
+  stored = Frame { generation: @generation, body }.encode(@end)
+  @end += stored.size
+  stored
+}
+
+// Reads the checkpoint, and replays each whole step after it.
+pub fn Catalog.recover(file: [u8]) -> Catalog {
+  first = Frame.at(file, 0) else fail damage("the catalog's checkpoint fails its checksum")
+  checkpoint = bytes.try_decode<Checkpoint>(first.body) else fail unreadable()
+  var catalog = Catalog {
+    ..Catalog(checkpoint.definition),
+    grouping: checkpoint.grouping,
+    generation: first.generation,
+    end: first.stored_size(),
+    has_journal: file.size > first.stored_size(),
+  }
+
+  catalog.restore(checkpoint.blocks)
+
+  while catalog.step_at(file, catalog.end) is some(frame) {
+    step = bytes.try_decode<Step>(frame.body) else fail unreadable()
+    catalog.replay(step)
+    catalog.end += frame.stored_size()
+  }
+
+  // Each step is synced before the next is written, so a crash can only tear the last one.
+  for position in catalog.end..file.size {
+    if catalog.step_at(file, position) is not none {
+      fail damage("a journaled step fails its checksum")
+    }
+  }
+
   catalog
 }
 
-fn Catalog.restore(edit self, id: BlockId, block: Block) {
-  if not @map.can_add(id, block) {
-    fail damage("the catalog's entry for block {id} is impossible")
-  }
+// After a power cut, the end of the file may show the bytes of an earlier generation.
+fn Catalog.step_at(self, file: [u8], position: Size) -> Frame? {
+  from file
 
-  @map.add(id, block)
+  frame = try Frame.at(file, position)
+  if frame.generation == @generation { frame } else { none }
+}
+
+fn unreadable() -> Damage { damage("the catalog isn't one that this version can read") }
+
+fn Catalog.replay(edit self, step: Step) {
+  for id in step.released + step.written.keys() { _ = @map.remove(id) }
+  @restore(step.written)
+}
+
+fn Catalog.restore(edit self, blocks: Map<BlockId, Block>) {
+  for id, block in blocks {
+    if not @map.can_add(id, block) {
+      fail damage("the catalog's entry for block {id} is impossible")
+    }
+
+    @map.add(id, block)
+  }
 }
