@@ -13,13 +13,19 @@ import ./problems { Damage, damage }
 pub data Catalog {
   definition: Definition,
   grouping: Grouping,
+  is_regrouping: Bool = false,
   map: BlockMap,
   generation: u64 = 0,
   end: Size = 0,
   has_journal: Bool = false,
 }
 
-data Checkpoint { definition: Definition, grouping: Grouping, blocks: Map<BlockId, Block> }
+data Checkpoint {
+  definition: Definition,
+  grouping: Grouping,
+  is_regrouping: Bool,
+  blocks: Map<BlockId, Block>,
+}
 
 Checkpoint is Bytes { is_saved = true }
 
@@ -36,7 +42,13 @@ pub fn Catalog.new(take definition: Definition) -> Catalog {
 
 // Returns the contents of a new catalog file.
 pub fn Catalog.next_checkpoint(edit self) -> List<u8> {
-  checkpoint = Checkpoint { definition: @definition, grouping: @grouping, blocks: @map.blocks }
+  checkpoint = Checkpoint {
+    definition: @definition,
+    grouping: @grouping,
+    is_regrouping: @is_regrouping,
+    blocks: @map.blocks,
+  }
+
   @generation += 1
   @end = 0
   @has_journal = false
@@ -71,6 +83,7 @@ pub fn Catalog.recover(file: [u8]) -> Catalog {
   var catalog = Catalog {
     ..Catalog(checkpoint.definition),
     grouping: checkpoint.grouping,
+    is_regrouping: checkpoint.is_regrouping,
     generation: first.generation,
     end: first.stored_size(),
     has_journal: file.size > first.stored_size(),

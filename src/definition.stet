@@ -84,6 +84,20 @@ pub fn Definition.rows_per_block(self) -> Size { @rows_per_page() * @block_pages
 
 pub fn Definition.finest_grouping(self) -> Grouping { List.filled(@attributes.size, 0) }
 
+// Returns the grouping with changes such as "day:week" made to it.
+pub fn Definition.change_grouping(self, take grouping: Grouping, changes: [Text]) -> Grouping {
+  for change in changes {
+    (name, some(text)) = change.cut(':') else fail refusal("{change}: expected NAME:GRAIN")
+    column = @column_named(name)
+    at = @attributes.find_where(attribute => attribute.column == column)
+      else fail refusal("the table isn't grouped by {name}")
+    grouping[at] = @attributes[at].grains.find(Grain.parse(text, @columns[column]))
+      else fail refusal("{change} isn't offered")
+  }
+
+  grouping
+}
+
 // Returns text such as "line:1 day:week defect:exact".
 pub fn Definition.grouping_label(self, grouping: Grouping) -> Text {
   var parts = List<Text>()

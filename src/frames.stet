@@ -33,3 +33,6 @@ pub fn Frame.at(file: [u8], position: Size) -> Frame? {
   if header.load_le32(16) != crc.crc32c(0, body) { return none }
   Frame { generation: header.load_le64(0), body }
 }
+
+// Returns the generation that the frame at the start of these bytes has, without checking it.
+pub fn generation_of(header: [u8]) -> u64? { header.le64(0) }

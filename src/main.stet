@@ -4,11 +4,12 @@ import io
 import system
 import ./advice
 import ./csv_rows
-import ./definition { Definition, PageCount, PageSize, Percent }
+import ./definition { Definition, Grouping, PageCount, PageSize, Percent }
 import ./deletion
 import ./filters { Filter }
 import ./problems { Damage, Refusal, Unconfirmed }
 import ./queries { Tally }
+import ./regrouping { StepSize }
 import ./reports
 import ./store { Store, Writer }
 
@@ -25,6 +26,7 @@ type Command =
   | status  // describe the table, and measure its waste
   | blocks  // list the blocks in use
   | advise(Advise)  // recommend the finest offered grouping that meets the waste limit
+  | regroup(Regroup)  // carry on a regrouping, or else start the recommended one
 
 type Words = List<Text> where it.size > 0
 
@@ -51,6 +53,17 @@ data Advise {
 }
 
 Advise is cli.Cli { waste_limit as "--waste-limit PERCENT" }
+
+data Regroup {
+  to: List<Text>,            // change this attribute's grain, whatever is recommended
+  waste_limit: Percent?,     // follow the recommendation for this limit
+  step_size: StepSize = 64,  // the most blocks that one step empties
+  steps: Size?,              // pause after this many steps
+} where to.is_empty() or waste_limit is none, "--to and --waste-limit can't be used together"
+
+Regroup is cli.Cli {
+  to as "--to NAME:GRAIN", waste_limit as "--waste-limit PERCENT", step_size as "--step-size BLOCKS"
+}
 
 fn create(folder: Path, columns: [Text], options: Create) {
   Create { attributes, page_size, block_pages, waste_limit } = options
@@ -106,6 +119,27 @@ fn advise(folder: Path, options: Advise) {
   if best is none { fail advice.nothing_meets(limit) }
 }
 
+fn regroup(folder: Path, options: Regroup) {
+  var writer = Writer.open(folder)
+  if new_grouping(writer.store, options) is some(grouping) { writer.start_regrouping(grouping) }
+  steps = regrouping.carry_on(edit writer, options.step_size, options.steps)
+  Console.print(reports.regrouped(writer.store.catalog, steps))
+}
+
+// Returns none if the regrouping that's under way should go on.
+fn new_grouping(opened: Store, options: Regroup) -> Grouping? {
+  catalog = opened.catalog
+  if not options.to.is_empty() {
+    return catalog.definition.change_grouping(catalog.grouping, options.to)
+  }
+
+  if catalog.is_regrouping and options.waste_limit is none { return none }
+
+  limit = options.waste_limit else catalog.definition.waste_limit
+  best = advice.recommend(advice.forecasts(opened), limit) else fail advice.nothing_meets(limit)
+  best.grouping
+}
+
 fn run(folder: Path, command: Command) {
   match command {
     :create(columns, options) => create(folder, columns, options)
@@ -114,6 +148,7 @@ fn run(folder: Path, command: Command) {
     :delete(terms) => delete(folder, terms)
     :blocks => Console.print(reports.blocks(Store.open_to_read(folder).catalog))
     :advise(options) => advise(folder, options)
+    :regroup(options) => regroup(folder, options)
     :status => Console.print(reports.status(Store.open_to_read(folder).catalog))
   }
 }

@@ -291,3 +291,49 @@ test "a week that straddles two months is counted in both" with scenarios {
       """
   })
 }
+
+test "regrouping follows the recommendation, and shrinks the file" with scenarios {
+  with_sample_table(() => {
+    expect output("t regroup")
+      == "regrouped to line:1 day:month defect:exact in 2 steps: waste 16.7%\n"
+    expect rows_of("t query") == lines_of(sample)
+    expect status_of("free blocks") == "0" and pages_size() == 3 * 90
+  })
+}
+
+test "a paused regrouping answers queries, takes changes, and can be carried on" with scenarios {
+  with_sample_table(() => {
+    expect output("t regroup --to day:week --step-size 1 --steps 3")
+      == "paused after 3 steps toward line:1 day:week defect:exact (regrouping, 4 blocks to move)\n"
+    expect rows_of("t query") == lines_of(sample)
+    expect output("t query day=2027-01-05..2027-01-06 --count") == "3\n"
+
+    _ = output("t insert", header + "2,2027-01-10,chip")
+    expect output("t delete day=2027-01-04") == "deleted 6 rows: 1 block freed unread, 3 read\n"
+    expect output("t regroup").starts_with("regrouped to line:1 day:week defect:exact in")
+    expect rows_of("t query line=2") == ["2,2027-01-05,chip", "2,2027-01-10,chip"]
+    expect status_of("rows") == "5" and status_of("blocks") == "3"
+  })
+}
+
+test "a regrouping can be turned back partway" with scenarios {
+  with_sample_table(() => {
+    before = output("t status")
+    _ = output("t regroup --to day:month --to line:10 --step-size 2 --steps 2")
+    _ = output("t regroup --to day:day --to line:1")
+    expect output("t status") == before and rows_of("t query") == lines_of(sample)
+  })
+}
+
+test "a regrouping that's refused changes nothing" with scenarios {
+  (options, message) = each(
+    ("--waste-limit 16", "no offered grouping meets the waste limit of 16%"),
+    ("--to day:year", "day:year isn't offered"),
+    ("--to day", "day: expected NAME:GRAIN"),
+  )
+  with_sample_table(() => {
+    before = output("t status")
+    expect run_command("t regroup {options}") == failure(1, message)
+    expect output("t status") == before
+  })
+}

@@ -4,6 +4,7 @@ import ./advice { Forecast }
 import ./catalog { Catalog }
 import ./combinations { combination_label }
 import ./deletion { Deletion }
+import ./regrouping
 import ./waste { Room }
 
 pub fn status(catalog: Catalog) -> Text {
@@ -15,13 +16,25 @@ pub fn status(catalog: Catalog) -> Text {
   verdict = if room.meets(definition.waste_limit) { "within" } else { "over" }
   """
     columns      {columns.join(" ")}
-    grouping     {definition.grouping_label(catalog.grouping)}
+    grouping     {grouping(catalog)}
     block size   {pages} of {definition.page_size} bytes, for {rows}
     rows         {room.rows}
     blocks       {catalog.map.blocks.size}
     free blocks  {catalog.map.extent() - catalog.map.blocks.size}
     waste        {room.waste_label()}, {verdict} the limit of {definition.waste_limit}%
     """
+}
+
+fn grouping(catalog: Catalog) -> Text {
+  label = catalog.definition.grouping_label(catalog.grouping)
+  if not catalog.is_regrouping { return label }
+  "{label} (regrouping, {regrouping.blocks_to_move(catalog).size.with_noun("block", "blocks")} to move)"
+}
+
+pub fn regrouped(catalog: Catalog, steps: Size) -> Text {
+  taken = steps.with_noun("step", "steps")
+  if catalog.is_regrouping { return "paused after {taken} toward {grouping(catalog)}" }
+  "regrouped to {grouping(catalog)} in {taken}: waste {Room.of_blocks(catalog.map).waste_label()}"
 }
 
 pub fn blocks(catalog: Catalog) -> Text {

@@ -8,7 +8,8 @@ import ./block_map { Block, BlockId }
 import ./catalog { Catalog }
 import ./columns { Row }
 import ./combinations { Combination, combination_of }
-import ./definition { Definition }
+import ./definition { Definition, Grouping }
+import ./frames
 import ./free_blocks { FreeBlocks }
 import ./pages { Pages }
 import ./problems { Unconfirmed, refusal }

@@ -10,6 +10,7 @@ const batch_size = 32 << 20
 pub type Writer {
   pub readonly store: Store,
   free: FreeBlocks,
+  changed: Set<BlockId> = Set(),
   waiting: Map<Combination, List<u8>> = Map(),
   waiting_size: Size = 0,
 }
@@ -22,10 +23,16 @@ pub fn Writer.open(folder: Path) -> Writer {
   // A run that was killed may have replaced the catalog and not synced its name. If we reused the
   // blocks that it released, a power cut could bring back a catalog that points to them.
   io.sync(folder)
-  store = Store.load(folder, file)
+  var store = Store.load(folder, file)
+
+  // Another run's last step may be torn, or may read back although its sync failed. So nothing is
+  // built on its journal until that has been saved afresh.
+  if store.catalog.has_journal { store.save_checkpoint() }
   store.trim()
   Writer { free: FreeBlocks(store.catalog.map), store }
 }
+
+fn Store.save_checkpoint(edit self) { io.save("{@folder}/catalog", @catalog.next_checkpoint()) }
 
 fn Store.trim(self) { @pages.trim(@file, @catalog.map.extent()) }
 
@@ -41,6 +48,7 @@ pub fn Writer.add_row(edit self, stored: [u8]) {
 // Takes a block that's in use out of the table, along with its rows.
 pub fn Writer.release(edit self, id: BlockId) -> Block {
   @free.release(id)
+  @changed.add(id)
   @store.catalog.map.remove(id) else panic("only a block that's in use is released")
 }
 
@@ -61,19 +69,68 @@ fn Writer.fill_blocks(edit self, combination: Combination, rows: [u8]) {
     fitting = left.first_items((map.rows_per_block - block.rows) * row_size)
     @store.pages.append(@store.file, id, edit block, fitting)
     map.add(id, block)
+    @changed.add(id)
     left = left[fitting.size..]
   }
 }
 
 // Makes the change durable, by saving a checkpoint.
 pub fn Writer.commit(edit self) {
-  @write_waiting()
-  @store.file.sync()
-  io.save("{@store.folder}/catalog", @store.catalog.next_checkpoint()) catch e {
-    fail Unconfirmed { cause: e }
-  }
+  @sync_rows()
+  @store.save_checkpoint() catch e { fail Unconfirmed { cause: e } }
+  @changed.clear()
 
   // The change is saved, so this mustn't make it look as if it failed.
   @store.trim() catch e { Log.line("couldn't give back the free blocks' room: {e}") }
   @free = FreeBlocks(@store.catalog.map)
+}
+
+// Makes a small change durable, by adding it to the journal.
+pub fn Writer.commit_step(edit self) {
+  @sync_rows()
+  journal = io.open_to_write("{@store.folder}/catalog", create: false)
+  position = @store.catalog.end
+  journal.write_at(position, @store.catalog.next_step(@changed))
+  journal.sync()
+  @changed.clear()
+  @free.reuse_released()
+}
+
+fn Writer.sync_rows(edit self) {
+  @write_waiting()
+  @store.file.sync()
+}
+
+// From now on, rows are added under this grouping.
+pub fn Writer.start_regrouping(edit self, take grouping: Grouping) {
+  @store.catalog.grouping = grouping
+  @store.catalog.is_regrouping = true
+  @commit()
+}
+
+pub fn Writer.finish_regrouping(edit self) {
+  @store.catalog.is_regrouping = false
+  @commit()
+}
+
+pub type Meanwhile = unchanged | changed
+
+// Lets a command that's waiting have its turn, and says whether it changed the table.
+pub fn Writer.give_way(edit self) -> Meanwhile {
+  require @changed.is_empty() and @waiting.is_empty()
+
+  @store.file.unlock()
+  take_turn(@store.folder, @store.file, shared: false)
+  if @store.is_current() { return :unchanged }
+
+  @store.file.unlock()
+  self = Writer.open(@store.folder)
+  :changed
+}
+
+// Any change either starts a generation or makes the catalog's file longer.
+fn Store.is_current(self) -> Bool {
+  saved = io.open("{@folder}/catalog")
+  header = saved.read_exact(0, frames.header_size) else return false
+  frames.generation_of(header) == @catalog.generation and saved.size() == @catalog.end
 }
