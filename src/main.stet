@@ -3,11 +3,12 @@ import cli
 import io
 import system
 import ./advice
+import ./audit
 import ./csv_rows
 import ./definition { Definition, Grouping, PageCount, PageSize, Percent }
 import ./deletion
 import ./filters { Filter }
-import ./problems { Damage, Refusal, Unconfirmed }
+import ./problems { Damage, Refusal, Unconfirmed, damage }
 import ./queries { Tally }
 import ./regrouping { StepSize }
 import ./reports
@@ -27,6 +28,7 @@ type Command =
   | blocks  // list the blocks in use
   | advise(Advise)  // recommend the finest offered grouping that meets the waste limit
   | regroup(Regroup)  // carry on a regrouping, or else start the recommended one
+  | check  // read every block, and report those that are damaged
 
 type Words = List<Text> where it.size > 0
 
@@ -140,6 +142,16 @@ fn new_grouping(opened: Store, options: Regroup) -> Grouping? {
   best.grouping
 }
 
+fn check(folder: Path) {
+  faults = audit.faults(Store.open_to_read(folder))
+  for fault in faults { Console.print(fault) }
+  if not faults.is_empty() {
+    fail damage("{faults.size.with_noun("block is", "blocks are")} at fault")
+  }
+
+  Console.print("ok")
+}
+
 fn run(folder: Path, command: Command) {
   match command {
     :create(columns, options) => create(folder, columns, options)
@@ -149,6 +161,7 @@ fn run(folder: Path, command: Command) {
     :blocks => Console.print(reports.blocks(Store.open_to_read(folder).catalog))
     :advise(options) => advise(folder, options)
     :regroup(options) => regroup(folder, options)
+    :check => check(folder)
     :status => Console.print(reports.status(Store.open_to_read(folder).catalog))
   }
 }
@@ -164,7 +177,7 @@ fn main() -> u8 {
       Refusal(refusal) => report(1, refusal.message)
       io.Error(error) => report(3, error.unquoted())
       Unconfirmed(change) => report(3, "the change may not be saved: {change.cause.unquoted()}")
-      Damage(damage) => report(4, "the table is damaged: {damage.message}")
+      Damage(found) => report(4, "the table is damaged: {found.message}")
     }
   }
 

@@ -1,4 +1,5 @@
 // These tests run the real main on a simulated machine.
+import ./catalog { Catalog }
 import server/scenarios {
   CommandResult, check_all_or_nothing, read_file_bytes, run_command, write_file,
 }
@@ -335,5 +336,32 @@ test "a regrouping that's refused changes nothing" with scenarios {
     before = output("t status")
     expect run_command("t regroup {options}") == failure(1, message)
     expect output("t status") == before
+  })
+}
+
+test "a check names each damaged block, which can then be dropped" with scenarios {
+  with_sample_table(() => {
+    expect output("t check") == "ok\n"
+    flip_bit("t/pages", 2 * 90)
+    expect run_command("t check") == CommandResult {
+      ..failure(4, "the table is damaged: 1 block is at fault"),
+      stdout: "block 2 fails its checksum (line=1 day=2027-01-05 defect=dent)\n",
+    }
+
+    expect run_command("t regroup").exit_code == 4
+    _ = output("t delete line=1 day=2027-01-05 defect=dent")
+    expect output("t check") == "ok\n" and status_of("rows") == "9"
+  })
+}
+
+test "a check finds a row in another combination's block" with scenarios {
+  with_sample_table(() => {
+    var forged = Catalog.recover(read_file_bytes("t/catalog") else panic("the file exists"))
+    var block = forged.map.remove(2) else panic("the block is in use")
+    block.combination[0].span = :range(7, 7)
+    forged.map.add(2, block)
+    write_file("t/catalog", forged.next_checkpoint())
+    expect run_command("t check").stdout
+      == "block 2 has a row of another combination (line=7 day=2027-01-05 defect=dent)\n"
   })
 }
