@@ -170,7 +170,7 @@ fn report(exit_code: u8, message: Str) -> u8 {
   io.report(exit_code, "blocktable: {system.unquoted_line(message)}")
 }
 
-fn main() -> u8 {
+pub fn main() -> u8 {
   options = cli.read<Options>("blocktable") catch e { return cli.report(e) }
   run(options.folder.path(), options.command) catch failure {
     return match failure {

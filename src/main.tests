@@ -1,88 +1,9 @@
-// These tests run the real main on a simulated machine.
+// These tests run each command on a simulated machine. faults.tests has crashes and races.
+import server/scenarios { CommandResult, read_file_bytes, run_command, write_file }
 import ./catalog { Catalog }
-import server/scenarios {
-  CommandResult, check_all_or_nothing, read_file_bytes, run_command, write_file,
-}
-
-const columns = "line:number day:date defect:text:6"
-const attributes = "--by line:1,10 --by day:day,week,month --by defect"
-
-// A row takes 20 bytes, so a block has two pages of two rows, and each page has 5 bytes to spare.
-const create_defects = "t create {columns} {attributes} --page-size 45 --block-pages 2"
-
-// Runs a command that has to succeed, and returns what it prints.
-fn output(arguments: Str, input: Str = "") -> Text {
-  result = run_command(arguments, input: input)
-  expect result.stderr == "" and result.exit_code == 0
-  result.stdout
-}
-
-fn failure(exit_code: Int, message: Str) -> CommandResult {
-  CommandResult { exit_code, stderr: "blocktable: {message}\n" }
-}
-
-fn with_empty_table(scene: fn()) {
-  scenarios.run(main, autostart: false, () => {
-    expect output(create_defects) == ""
-    scene()
-  })
-}
-
-const header = "line,day,defect\n"
-
-// 2027-01-04 is a Monday. The first combination needs two blocks, and the others one each.
-const sample = """
-  1,2027-01-04,dent
-  1,2027-01-04,dent
-  1,2027-01-04,dent
-  1,2027-01-04,dent
-  1,2027-01-04,dent
-  1,2027-01-05,dent
-  1,2027-01-06,dent
-  1,2027-01-11,dent
-  2,2027-01-04,chip
-  2,2027-01-05,chip
-
-  """
-
-fn with_sample_table(scene: fn()) {
-  with_empty_table(() => {
-    expect output("t insert", header + sample) == "inserted 10 rows\n"
-    scene()
-  })
-}
-
-// Has the same rows in table u, which is grouped by line alone, and has three rows in a block.
-fn with_table_by_line(scene: fn()) {
-  scenarios.run(main, autostart: false, () => {
-    _ = output("u create {columns} --by line --page-size 20 --block-pages 3")
-    _ = output("u insert", header + sample)
-    scene()
-  })
-}
-
-// The rows that a query prints, which come in no set order.
-fn rows_of(arguments: Str) -> List<Text> {
-  lines_of(output(arguments).strip_prefix(header) else panic("a query prints the header"))
-}
-
-fn lines_of(text: Str) -> List<Text> { text.lines().map(line => "{line}").sorted() }
-
-fn pages_size() -> Size {
-  read_file_bytes("t/pages")?.size else panic("the file exists")
-}
-
-// Returns the line of the status that has this label.
-fn status_of(label: Str) -> Text {
-  status = output("t status")
-  line = status.lines().first_where(line => line.starts_with(label)) else panic("no such label")
-  line.trim_prefix(label).trim()
-}
-
-fn flip_bit(path: Str, at: Size) {
-  var bytes = read_file_bytes(path) else panic("the file exists")
-  bytes[at] ^= 1
-  write_file(path, bytes)
+import ./helpers {
+  create_defects, failure, flip_bit, header, lines_of, output, pages_size, rows_of, sample,
+  status_of, with_empty_table, with_sample_table, with_table_by_line,
 }
 
 test "a new table is empty, and has its finest grouping" with scenarios {
@@ -165,17 +86,6 @@ test "a damaged block is reported, and its rows aren't printed" with scenarios {
   })
 }
 
-test "whatever fails, an insert happens whole or not at all" with scenarios {
-  with_sample_table(() => {
-    check_all_or_nothing(
-      "t insert",
-      input: header + sample,
-      reads: ["t query", "t status"],
-      ignored_files: ["t/pages"],
-    )
-  })
-}
-
 test "a query reads only the blocks that the indexes point to" with scenarios {
   with_sample_table(() => {
     expect run_command("t query day=2027-01-05.. defect=chip --explain")
@@ -227,13 +137,6 @@ test "a deletion has to say which rows" with scenarios {
   with_sample_table(() => {
     expect run_command("t delete").exit_code == 2
     expect run_command("t delete day=..") == failure(1, "the range of day has no ends")
-  })
-}
-
-test "whatever fails, a deletion happens whole or not at all" with scenarios {
-  with_table_by_line(() => {
-    command = each("u delete line=2", "u delete day=2027-01-05")
-    check_all_or_nothing(command, reads: ["u query", "u status"], ignored_files: ["u/pages"])
   })
 }
 
