@@ -1,6 +1,7 @@
 // The command that drives the storage engine.
 import cli
 import io
+import printf
 import system
 import ./advice
 import ./audit
@@ -144,7 +145,7 @@ fn new_grouping(opened: Store, options: Regroup) -> Grouping? {
 
 fn check(folder: Path) {
   faults = audit.faults(Store.open_to_read(folder))
-  for fault in faults { Console.print(fault) }
+  for fault in faults { Console.print(printf.replace_control_chars(fault)) }
   if not faults.is_empty() {
     fail damage("{faults.size.with_noun("block is", "blocks are")} at fault")
   }

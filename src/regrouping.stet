@@ -5,7 +5,7 @@ import ./catalog { Catalog }
 import ./combinations { regrouped }
 import ./store { Writer }
 
-pub type StepSize = Size where it >= 1
+pub type StepSize = Int where it >= 1
 
 // Takes steps until the regrouping is done, or `max_steps` have been taken, and returns how many.
 // Other commands get their turn between steps.
