@@ -14,6 +14,8 @@ pub fn belongs(row: Row, combination: [Bucket]) -> Bool {
 
 pub fn combination_of(row: Row, definition: Definition, grouping: Grouping) -> Combination {
   claim belongs(row, result)
+  claim result.size == definition.attributes.size
+  claim every at, bucket in result { bucket.column == definition.attributes[at].column }
 
   var combination = List<Bucket>()
   for at, attribute in definition.attributes {

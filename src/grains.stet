@@ -80,6 +80,17 @@ fn multiples_around(number: Int, width: Width) -> Span {
   :range(low, high)
 }
 
+// Each number in a bucket has that same bucket, so a row has just one combination.
+pub proof fn widths_never_overlap(number: Int, other: Int, width: Width) {
+  claim if multiples_around(number, width).has(:number(other)) {
+    multiples_around(other, width) == multiples_around(number, width)
+  }
+}
+
+pub proof fn weeks_never_overlap(day: time.DayNumber, other: time.DayNumber) {
+  claim if week_around(day).has(:number(other)) { week_around(other) == week_around(day) }
+}
+
 // The first and last weeks stop where the calendar does.
 fn week_around(day: time.DayNumber) -> Span {
   monday = day - (day + 3).floor_mod(7)  // Day 0 was a Thursday.

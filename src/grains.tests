@@ -41,6 +41,16 @@ test "no day is in two buckets" (day: time.DayNumber) {
   for grain in usual_grains(:date) { expect_own_bucket(grain, day) }
 }
 
+test "in the 400 years after which the calendar repeats, each bucket starts where the last ended" {
+  grain = each(Grain.month, Grain.quarter, Grain.year)
+  var bucket = grain.bucket_of(:number(0))
+  for day in 1..=146_097 {
+    next = grain.bucket_of(:number(day))
+    expect if bucket.has(:number(day)) { next == bucket } else { next.lowest() == :number(day) }
+    bucket = next
+  }
+}
+
 test "no number is in two buckets" (number: Int, width: Width) {
   expect_own_bucket(:width(width), number)
 }
