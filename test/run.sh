@@ -1,6 +1,40 @@
 #!/bin/sh
-# Runs the built program, $PROGRAM, on real files. It starts in an empty folder.
+# Runs the built program, $PROGRAM, on real files and pipes. It starts in an empty folder.
 set -eu
 
+expect() {
+  [ "$1" = "$2" ] || { echo "expected '$2', but got '$1'"; exit 1; }
+}
+
+expect_exit() {
+  expected_code=$1
+  shift
+  code=0
+  "$@" > out 2> err || code=$?
+  expect "$code" "$expected_code"
+}
+
 "$PROGRAM" defects create line:number day:date defect:text:12 --by line --by day --by defect
-"$PROGRAM" defects status | grep -qx 'grouping    line:1 day:day defect:exact'
+"$PROGRAM" defects status | grep -qx 'grouping     line:1 day:day defect:exact'
+
+mkdir incoming
+awk 'BEGIN {
+  print "line,day,defect"
+  for (n = 0; n < 28000; n++) printf "%d,2027-02-%02d,dent\n", n % 5, n % 28 + 1
+}' > incoming/rows.csv
+expect "$("$PROGRAM" defects insert incoming/rows.csv)" "inserted 28,000 rows"
+
+# The query prints more than a pipe holds, so this would hang if the insert locked the table first.
+expect "$("$PROGRAM" defects query | timeout 60 "$PROGRAM" defects insert)" "inserted 28,000 rows"
+
+mkfifo pipe
+"$PROGRAM" defects query line=0 > pipe &
+expect "$(timeout 60 "$PROGRAM" defects insert pipe)" "inserted 11,200 rows"
+wait
+expect "$("$PROGRAM" defects query --count)" 67200
+
+expect_exit 1 "$PROGRAM" missing status
+expect_exit 2 "$PROGRAM" defects frobnicate
+expect_exit 3 "$PROGRAM" defects insert missing.csv
+: > defects/pages
+expect_exit 4 "$PROGRAM" defects check
