@@ -24,3 +24,29 @@
 6. The recommendation is the finest offered grouping that meets the waste limit, and regrouping to
    it leaves just the waste that was promised.
 7. Damaged files are reported, and never passed off as rows.
+
+## Other rules
+- Waste is the share of the row slots in claimed blocks that hold no row. Free blocks, the padding
+  of a short text and the end of a page that no row fits in don't count. It's shown rounded up, and
+  waste that equals the limit meets it.
+- A table starts with each attribute's finest grain. Its columns, attributes, block size and waste
+  limit can't be changed later.
+- The recommendation may be finer than the current grouping, if the table has filled up.
+- A week starts on Monday. The buckets of a width start at its multiples, so -1 is in -10..-1.
+- A table may hold the same row several times. There are no missing values, but a text may be empty.
+- A query's rows come in no set order, and texts are compared byte for byte.
+- A row has to fit in a page. A page has at most 1 MiB, a block 1,024 pages, and a text 65,535 bytes.
+- Queries run side by side. A change waits for those that are running, even one whose output isn't
+  being read. A regrouping lets a waiting command in after each step.
+- Rows that are inserted during a regrouping go straight to the new grouping.
+- An insert reads a file as it goes, but holds all of a pipe's input in memory first.
+- A deletion from inside blocks, and a regrouping, need disk room for a copy of the rows that they
+  move in one commit.
+- Freed blocks are claimed again, lowest first, and those at the end of the file go back to the file
+  system. A regrouping ends by closing the holes, even if it's to the grouping that the table has.
+- Deleted rows aren't wiped from the file until their block is claimed again.
+- If a command says that "the change may not be saved", it was made whole or not at all. Query the
+  table before repeating an insert.
+- A damaged block fails each command that has to read it. Deleting by its combination drops it,
+  along with that combination's other blocks.
+- Damage to the journal's last step can't be told from a crash, so that step is taken again.
