@@ -48,16 +48,6 @@ spec fn only_coarsens(wider: [Size], finer: [Size]) -> Bool {
     and any at in 0..wider.size { wider[at] > finer[at] }
 }
 
-proof fn coarsening_adds_up(wider: [Size], finer: [Size]) {
-  require wider.size == finer.size, every at in 0..wider.size { wider[at] >= finer[at] }
-  claim wider.sum() >= finer.sum()
-  claim if only_coarsens(wider, finer) { wider.sum() > finer.sum() }
-
-  if wider.size > 0 {
-    coarsening_adds_up(wider[..wider.size - 1], finer[..finer.size - 1])
-  }
-}
-
 // Returns the finest grouping that meets the limit. If some are as fine as that, it's the first.
 pub fn recommend(forecasts: [Forecast], limit: Percent) -> Forecast? {
   claim (result is none) == forecasts.all(forecast => not forecast.room.meets(limit))
@@ -92,9 +82,5 @@ pub proof fn nothing_is_coarsened_needlessly(
   claim if recommend(forecasts, limit) is some(best)
       and only_coarsens(best.grouping, other.grouping) {
     not other.room.meets(limit)
-  }
-
-  if recommend(forecasts, limit) is some(best) and only_coarsens(best.grouping, other.grouping) {
-    coarsening_adds_up(best.grouping, other.grouping)
   }
 }
