@@ -42,9 +42,9 @@ test "a block that would break the map's rules can't be added" {
 }
 
 test "the indexes' answers are intersected" {
-  line_1 = Condition { column: 2, choices: [:range(0, 1)] }
-  chip = Condition { column: 0, choices: [:text("chip")] }
-  unindexed = Condition { column: 1, choices: [:range(7, 7)] }
+  line_1 = Condition(2, [:range(0, 1)])
+  chip = Condition(0, [:text("chip")])
+  unindexed = Condition(1, [:range(7, 7)])
   expect sample_map().find(Filter { conditions: [line_1, unindexed] }) == [0, 1, 5]
   expect sample_map().find(Filter { conditions: [line_1, chip] }) == [5]
 }

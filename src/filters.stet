@@ -1,12 +1,26 @@
 // Which rows a query or a deletion is about, and what that means for a whole block.
-import ./columns { Column, Row }
+import ./columns { Column, Row, Value }
 import ./combinations { Bucket, belongs }
 import ./definition { Definition }
 import ./problems { refusal }
 import ./spans { Span }
 
 // A row meets a condition if its value is in any of the choices.
-pub data Condition { column: Size, choices: List<Span> }
+pub type Condition { pub readonly column: Size, pub readonly choices: List<Span> }
+  // The choices are in order, so that one pass can tell whether they leave a gap.
+  claim every later in 0..@choices.size {
+    every earlier in 0..later { start_of(@choices[earlier]) <= start_of(@choices[later]) }
+  }
+
+fn start_of(span: Span) -> Int {
+  if span is :range(low, _) { low } else { 0 }
+}
+
+pub fn Condition.new(column: Size, choices: [Span]) -> Condition {
+  claim result.column == column and is_permutation(result.choices, choices)
+
+  Condition { column, choices: choices.sorted_by(start_of) }
+}
 
 // A row matches a filter if it meets all of the conditions.
 pub data Filter { conditions: List<Condition> = [] }
@@ -21,7 +35,7 @@ pub fn Filter.parse(terms: [Text], definition: Definition) -> Filter {
     choices.get_or_insert(column, []).push(parse_span(wanted, definition.columns[column]))
   }
 
-  Filter { conditions: choices.map((column, spans) => Condition { column, choices: spans }) }
+  Filter { conditions: choices.map((column, spans) => Condition(column, spans)) }
 }
 
 fn parse_span(text: Str, column: Column) -> Span {
@@ -47,6 +61,45 @@ pub fn Condition.overlaps(self, span: Span) -> Bool {
   @choices.any(choice => choice.overlaps(span))
 }
 
+spec fn Condition.accepts(self, value: Value) -> Bool {
+  any choice in @choices { choice.has(value) }
+}
+
+spec fn Condition.accepts_all(self, span: Span) -> Bool {
+  every value: Value {
+    if span.has(value) { @accepts(value) }
+  }
+}
+
+// Returns true if each of the span's values is in a choice, even if no one choice has them all.
+fn Condition.covers(self, span: Span) -> Bool {
+  claim result == @accepts_all(span)
+
+  :range(low, high) = span else {
+    prove span.has(span.lowest())
+    return @choices.has(span)
+  }
+
+  var next = low
+  for done, choice in @choices {
+    invariant low <= next
+    invariant every value: Value {
+      if value is :number(number) and low <= number < next { @accepts(value) }
+    }
+
+    invariant every passed in @choices[..done] { not passed.has(:number(next)) }
+
+    :range(from, to) = choice else continue
+    if from <= next <= to {
+      if to >= high { return true }
+      next = to + 1
+    }
+  }
+
+  prove if next <= high { span.has(:number(next)) and not @accepts(:number(next)) }
+  next > high
+}
+
 pub fn Filter.matches(self, row: Row) -> Bool {
   @conditions.all(
     condition => condition.choices.any(span => span.has_column(row, condition.column))
@@ -64,8 +117,15 @@ pub fn Filter.may_match(self, combination: [Bucket]) -> Bool {
 
 // Returns true if the combination alone shows that all of its rows match.
 pub fn Filter.covers(self, combination: [Bucket]) -> Bool {
+  // It doesn't matter how a bucket's values are shared out among the terms.
+  claim result == every condition in @conditions {
+    any bucket in combination {
+      bucket.column == condition.column and condition.accepts_all(bucket.span)
+    }
+  }
+
   @conditions.all(condition => combination.any(bucket => {
-    bucket.column == condition.column and condition.choices.any(span => span.covers(bucket.span))
+    bucket.column == condition.column and condition.covers(bucket.span)
   }))
 }
 

@@ -29,11 +29,22 @@ fn verdict(terms: Str) -> (Bool, Bool) {
 }
 
 test verdict {
-  ""                        => (true, true)
-  "line=10..19"             => (true, true)
-  "line=11.."               => (true, false)
-  "line=20.. line=..9"      => (false, false)
-  "line=10..19 defect=dent" => (true, false)
+  ""                                    => (true, true)
+  "line=10..19"                         => (true, true)
+  "line=11.."                           => (true, false)
+  "line=20.. line=..9"                  => (false, false)
+  "line=10..19 defect=dent"             => (true, false)
+  "line=15.. line=..14"                 => (true, true)
+  "line=16.. line=..14"                 => (true, false)
+  "line=19 line=11..18 line=12 line=10" => (true, true)
+  "line=10..18 line=20"                 => (true, false)
+}
+
+test "choices may cover a bucket together at either end of the numbers" {
+  (low, high) = each((Int.min_value(), Int.min_value() + 1), (Int.max_value() - 1, Int.max_value()))
+  expect Condition(0, [:range(high, high), :range(low, low)]).covers(:range(low, high))
+  expect not Condition(0, [each(Span.range(low, low), :range(high, high))])
+    .covers(:range(low, high))
 }
 
 test "a term that can't be read is refused" {

@@ -113,6 +113,17 @@ test "dropping a day frees its blocks without reading them" with scenarios {
   })
 }
 
+test "a week that's named day by day is freed without being read" with scenarios {
+  with_sample_table(() => {
+    _ = output("t regroup --to day:week")
+    days = ["07", "04", "10", "05", "09", "06", "08"].map(day => "day=2027-01-{day}").join(" ")
+    expect run_command("t query {days} --count --explain")
+      == CommandResult { stdout: "9\n", stderr: "read 0 of 4 blocks\n" }
+    expect output("t delete {days}") == "deleted 9 rows: 3 blocks freed unread, 0 read\n"
+    expect rows_of("t query") == ["1,2027-01-11,dent"]
+  })
+}
+
 test "freed blocks are claimed again, and those at the end leave the file" with scenarios {
   with_sample_table(() => {
     _ = output("t delete day=2027-01-06")
