@@ -61,6 +61,13 @@ fn Writer.write_waiting(edit self) {
 // Fills the combination's block that has room, and then claims as many more as the rows need.
 fn Writer.fill_blocks(edit self, combination: Combination, rows: [u8]) {
   row_size = @store.catalog.definition.row_size()
+
+  // One checksum covers a whole block, so rows that joined damaged ones could never be read. If
+  // this change has written to the block, it has been checked already.
+  if @store.catalog.map.unfilled.get(combination) is some(id) and not @changed.has(id) {
+    _ = @store.read_block(id)
+  }
+
   edit map = @store.catalog.map
   var left = rows
   while not left.is_empty() {
