@@ -47,6 +47,7 @@
 - Deleted rows aren't wiped from the file until their block is claimed again.
 - If a command says that "the change may not be saved", it was made whole or not at all. Query the
   table before repeating an insert.
-- A damaged block fails each command that has to read it or add rows to it. Deleting by its
-  combination drops it, along with that combination's other blocks.
+- A damaged block fails each command that has to read it or add rows to it. A query first prints
+  the matching rows of the sound blocks. Deleting by the block's combination drops it, along with
+  that combination's other blocks, so query their rows first.
 - Damage to the journal's last step can't be told from a crash, so that step is taken again.

@@ -1,6 +1,6 @@
-// Changes to a table whose file of pages is damaged.
-import server/scenarios { read_file_bytes, run_command, write_file }
-import ./helpers { failure, flip_bit, header, output, with_empty_table, with_sample_table }
+// Commands on a table whose file of pages is damaged.
+import server/scenarios { CommandResult, read_file_bytes, run_command, write_file }
+import ./helpers { failure, flip_bit, header, output, sample, with_empty_table, with_sample_table }
 
 test "a row isn't inserted into a damaged block" with scenarios {
   with_empty_table(() => {
@@ -51,5 +51,45 @@ test "the rows that a deletion keeps aren't moved into a damaged block" with sce
     expect run_command("u delete day=2027-01-04")
       == failure(4, "the table is damaged: block 1 fails its checksum")
     expect output("u query --count") == "3\n"
+  })
+}
+
+test "a row that's inserted beside a full, damaged block can be printed" with scenarios {
+  with_empty_table(() => {
+    _ = output("t insert", header + "1,2027-01-04,dent\n".repeat(4))
+    flip_bit("t/pages", 2)
+    _ = output("t insert", header + "1,2027-01-04,dent")
+    expect run_command("t query line=1") == CommandResult {
+      ..failure(4, "the table is damaged: block 0 fails its checksum"),
+      stdout: header + "1,2027-01-04,dent\n",
+    }
+  })
+}
+
+test "whichever byte is changed, a query prints just the rows of the sound blocks" with scenarios {
+  with_sample_table(() => {
+    // A block takes 90 bytes, and the sample's rows fill its blocks in order.
+    block_rows = [4, 1, 1, 1, 1, 1, 1]
+    slot_starts = [0, 20, 45, 65]
+    rows = sample.lines()
+    for at in 0..7 * 90 {
+      id = at / 90
+      first = block_rows[..id].sum()
+      others = rows[..first] + rows[first + block_rows[id]..]
+      is_in_a_row = slot_starts[..block_rows[id]].any(start => start <= at % 90 < start + 20)
+
+      flip_bit("t/pages", at)
+      expect run_command("t query")
+        == if is_in_a_row {
+          CommandResult {
+            ..failure(4, "the table is damaged: block {id} fails its checksum"),
+            stdout: header + others.join("\n") + "\n",
+          }
+        } else {
+          CommandResult { stdout: header + sample }
+        }
+
+      flip_bit("t/pages", at)
+    }
   })
 }

@@ -81,7 +81,7 @@ test "a damaged block is reported, and its rows aren't printed" with scenarios {
     flip_bit("t/pages", 0)
     expect run_command("t query") == CommandResult {
       ..failure(4, "the table is damaged: block 0 fails its checksum"),
-      stdout: header,
+      stdout: header + sample.trim_prefix("1,2027-01-04,dent\n".repeat(4)),
     }
   })
 }

@@ -1,21 +1,34 @@
 // Finds and counts the rows that match a filter.
 import ./columns { Row }
 import ./filters { Filter }
+import ./problems { Damage }
 import ./store { Store }
 
 // How many rows matched, and how many blocks had to be read to find them.
 pub data Tally { rows: Size = 0, blocks_read: Size = 0 }
 
+// Goes on past a damaged block, and fails at the end, so that no row of a sound block is out of
+// reach.
 pub fn each_match<E>(store: Store, filter: Filter, visit: fn(Row) fails E) -> Tally {
-  var tally = Tally {}
+  definition = store.catalog.definition
+  var tally = Tally {}, first_damage: Damage? = none
   for id in store.catalog.map.find(filter) {
     tally.blocks_read += 1
-    store.each_row_in(id, row => if filter.matches(row) {
-      tally.rows += 1
-      visit(row)
-    })
+    rows = store.read_block(id) catch Damage(found) {
+      first_damage = first_damage else found
+      continue
+    }
+
+    for stored in rows.chunks(definition.row_size()) {
+      row = Row.decode(stored, definition.columns)
+      if filter.matches(row) {
+        tally.rows += 1
+        visit(row)
+      }
+    }
   }
 
+  if first_damage is some(found) { fail found }
   tally
 }
 
