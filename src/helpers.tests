@@ -19,12 +19,14 @@ pub fn failure(exit_code: Int, message: Str) -> CommandResult {
   CommandResult { exit_code, stderr: "blocktable: {message}\n" }
 }
 
-pub fn with_empty_table(scene: fn()) {
+pub fn with_table(create_command: Str, scene: fn()) {
   scenarios.run(main.main, autostart: false, () => {
-    expect output(create_defects) == ""
+    expect output(create_command) == ""
     scene()
   })
 }
+
+pub fn with_empty_table(scene: fn()) { with_table(create_defects, scene) }
 
 pub const header = "line,day,defect\n"
 

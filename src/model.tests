@@ -2,52 +2,76 @@
 // The model calls none of the engine's code.
 import time
 import server/scenarios { run_command }
-import ./helpers { header, output, rows_of, status_of, with_empty_table }
+import ./helpers { lines_of, output, status_of, with_table }
 
-// With few values, records often share a combination. One of the weeks straddles two months.
+// With few values, records often share a combination.
 table Line  | number: Int {
   minus_one | -1
   one       | 1
+  two       | 2
+  three     | 3
   nine      | 9
   ten       | 10
 }
 
-table Day     | text: Str {
-  sunday      | "2027-03-28"
-  monday      | "2027-03-29"
-  wednesday   | "2027-03-31"
-  thursday    | "2027-04-01"
-  next_monday | "2027-04-05"
+// One of the weeks straddles two quarters, and one two years.
+table Day       | text: Str {
+  sunday        | "2027-03-28"
+  monday        | "2027-03-29"
+  wednesday     | "2027-03-31"
+  thursday      | "2027-04-01"
+  next_monday   | "2027-04-05"
+  may_day       | "2027-05-01"
+  new_years_eve | "2027-12-31"
+  new_years_day | "2028-01-01"
 }
 
 type Defect = dent | chip
+type Panel = Int where 0 <= it <= 2
+data Record { line: Line, day: Day, defect: Defect, panel: Panel }
 
-data Record { line: Line, day: Day, defect: Defect }
-type Copies = Int where 1 <= it <= 9
-type Term = line(Line) | lines_from(Line) | day(Day) | days_up_to(Day) | defect(Defect)
-type Terms = List<Term> where it.size <= 2
+const header = "line,day,defect,panel\n"
 
-table LineGrain | width: Int {
-  single        | 1
-  tens          | 10
+fn Record.text(self) -> Text { "{@line.number},{@day.text},{@defect},{@panel}" }
+
+// The model holds every value as a number.
+type Field = line | day | defect | panel
+
+fn Field.number(self, text: Str) -> Int {
+  number = match self {
+    :line | :panel => text.to_int()
+    :day => time.Date.parse(text)?.day_number()
+    :defect => Defect.from_name(text).map(defect => Int(defect))
+  }
+
+  number else panic("it's a value of this field")
 }
 
-type DayGrain = day | week | month
-data Grains { line: LineGrain, day: DayGrain }
+fn Day.number(self) -> Int { Field.day.number(@text) }
 
-type Few = Int where 1 <= it <= 3
-type Limit = Int where 0 <= it <= 100
-type Batch = List<(Record, Copies)> where it.size <= 6
+fn Record.value(self, field: Field) -> Int {
+  match field {
+    :line => @line.number
+    :day => @day.number()
+    :defect => Int(@defect)
+    :panel => @panel
+  }
+}
 
-type Action =
-  | insert(Batch)
-  | delete(Term, Terms)
-  | start_regrouping(Grains, Few)
-  | follow_advice(Limit)
+// The last two name a run of values one by one, so they can only cover a bucket together.
+type Term =
+  | line(Line)
+  | lines_from(Line)
+  | day(Day)
+  | days_up_to(Day)
+  | defect(Defect)
+  | panel(Panel)
+  | lines_around(Line)
+  | week_of(Day)
 
-type Actions = List<(Action, Terms)> where it.size <= 8
+type Terms = List<Term> where it.size <= 2
 
-fn Record.text(self) -> Text { "{@line.number},{@day.text},{@defect}" }
+fn monday_of(day: Int) -> Int { time.Date.from_day_number(day).monday().day_number() }
 
 fn Term.text(self) -> Text {
   match self {
@@ -56,109 +80,294 @@ fn Term.text(self) -> Text {
     :day(day) => "day={day.text}"
     :days_up_to(day) => "day=..{day.text}"
     :defect(defect) => "defect={defect}"
+    :panel(panel) => "panel={panel}"
+    :lines_around(line) => [1, -1, 0].map(offset => "line={line.number + offset}").join(" ")
+    :week_of(day) => List
+      .filled_by(7, at => "day={time.Date.from_day_number(monday_of(day.number()) + at)}")
+      .join(" ")
   }
 }
 
-fn Term.holds(self, record: Record) -> Bool {
-  match self {
-    :line(line) => record.line == line
-    :lines_from(line) => record.line.number >= line.number
-    :day(day) => record.day == day
-    :days_up_to(day) => record.day.text <= day.text
-    :defect(defect) => record.defect == defect
+// The values that a term names, or that a block may hold.
+data Values { field: Field, low: Int, high: Int }
+
+fn Term.values(self) -> Values {
+  (field, low, high): (Field, Int, Int) = match self {
+    :line(line) => (:line, line.number, line.number)
+    :lines_from(line) => (:line, line.number, Int.max_value())
+    :day(day) => (:day, day.number(), day.number())
+    :days_up_to(day) => (:day, Int.min_value(), day.number())
+    :defect(defect) => (:defect, Int(defect), Int(defect))
+    :panel(panel) => (:panel, panel, panel)
+    :lines_around(line) => (:line, line.number - 1, line.number + 1)
+    :week_of(day) => (:day, monday_of(day.number()), monday_of(day.number()) + 6)
   }
+
+  Values { field, low, high }
 }
 
-fn Term.column(self) -> Text { "{@text().cut('=').0}" }
+fn is_named(named: [Values], field: Field, value: Int) -> Bool {
+  named.any(values => values.field == field and values.low <= value <= values.high)
+}
 
 fn matches(terms: [Term], record: Record) -> Bool {
-  terms.all(term => terms.any(other => other.column() == term.column() and other.holds(record)))
+  named = terms.map(term => term.values())
+  named.all(values => is_named(named, values.field, record.value(values.field)))
 }
 
 fn words(terms: [Term]) -> Text { terms.map(term => term.text()).join(" ") }
 
-fn Grains.label(self) -> Text { "line:{@line.width} day:{@day} defect:exact" }
+// A block as the `blocks` command lists it.
+data Listed { rows: Int, buckets: List<Values> }
 
-fn Grains.group_sizes(self, records: [Record]) -> List<Int> {
-  var sizes = Map<Text, Int>()
-  for record in records {
-    date = time.Date.parse(record.day.text) else panic("it's a date")
-    period = match @day {
-      :day => "{date}"
-      :week => "{date.monday()}"
-      :month => "{date.year_month()}"
+fn listed_blocks() -> List<Listed> {
+  output("t blocks").lines()[1..].map(line => {
+    cells = line.words().list()
+    Listed {
+      rows: cells[1].to_int() else panic("it's a count"),
+      buckets: cells[2..].map(parse_bucket),
+    }
+  })
+}
+
+fn parse_bucket(text: Str) -> Values {
+  (name, some(range)) = text.cut('=') else panic("it's NAME=VALUES")
+  field = Field.from_name(name) else panic("it's a column")
+  (low, high) = range.cut_text("..")
+  Values { field, low: field.number(low), high: field.number(high else low) }
+}
+
+type Share = nothing | part | everything
+
+// How much of what the block may hold is named, which it finds by trying each value.
+fn Listed.share_named(self, terms: [Term]) -> Share {
+  named = terms.map(term => term.values())
+  shares: List<Share> = named.map(values => {
+    bucket = @buckets.first_where(bucket => bucket.field == values.field) else return Share.part
+    hits = List.filled_by(
+      bucket.high - bucket.low + 1,
+      at => is_named(named, bucket.field, bucket.low + at),
+    )
+    if not hits.has(true) { :nothing } else if hits.has(false) { :part } else { :everything }
+  })
+
+  shares.min_by(share => Int(share)) else :everything
+}
+
+// A row takes 28 bytes. A page has room for `page_rows` of them, and 5 bytes to spare.
+data Layout { offers: List<Offer>, page_rows: Int, block_pages: Int }
+data Offer { field: Field, grains: List<Text> }
+
+// For each attribute, the position of a grain among those that it offers.
+type Places = List<Int>
+
+fn Layout.create_command(self) -> Text {
+  attributes = @offers.map(offer => "--by {offer.field}:{offer.grains.join(",")}").join(" ")
+  sizes = "--page-size {@page_rows * 28 + 5} --block-pages {@block_pages}"
+  "t create line:number day:date defect:text:6 panel:number {attributes} {sizes}"
+}
+
+fn Layout.block_rows(self) -> Int { @page_rows * @block_pages }
+
+fn Layout.offered(self) -> List<Places> {
+  var count = 1
+  for offer in @offers { count *= offer.grains.size }
+  List.filled_by(count, number => {
+    var places = List<Int>(), rest = number
+    for offer in reverse @offers {
+      places.insert(0, rest % offer.grains.size)
+      rest /= offer.grains.size
     }
 
-    sizes.increment("{record.line.number.floor_div(@line.width)} {period} {record.defect}")
+    places
+  })
+}
+
+fn Layout.grains(self, places: Places) -> List<Text> {
+  List.filled_by(places.size, at => "{@offers[at].field}:{@offers[at].grains[places[at]]}")
+}
+
+// Returns a number that two values share just when they're in the same bucket.
+fn bucket_number(grain: Str, value: Int) -> Int {
+  if grain.to_int() is some(width) { return value.floor_div(width) }
+  date = time.Date.from_day_number(value)
+  match grain {
+    "week" => monday_of(value)
+    "month" => date.year * 12 + date.month
+    "quarter" => date.year * 4 + (date.month - 1) / 3
+    "year" => date.year
+    else => value
+  }
+}
+
+// The table as it should be under a grouping.
+data Outcome { places: Places, combinations: Int, block_rows: List<Int>, empty: Int, slots: Int }
+
+fn Layout.outcome(self, places: Places, records: [Record]) -> Outcome {
+  var sizes = Map<List<Int>, Int>()
+  for record in records {
+    sizes.increment(List.filled_by(places.size, at => {
+      bucket_number(@offers[at].grains[places[at]], record.value(@offers[at].field))
+    }))
   }
 
-  sizes.values()
+  var block_rows = List<Int>()
+  for _, size in sizes {
+    for first in 0..size by @block_rows() { block_rows.push(min(size - first, @block_rows())) }
+  }
+
+  slots = block_rows.size * @block_rows()
+  Outcome {
+    places,
+    combinations: sizes.size,
+    block_rows: block_rows.sorted(),
+    empty: slots - records.size,
+    slots,
+  }
 }
 
-// The sample table has four rows in a block.
-fn Grains.blocks(self, records: [Record]) -> Int {
-  @group_sizes(records).sum(size => (size + 3) / 4)
+fn Outcome.waste(self) -> Text {
+  tenths = if @slots == 0 { 0 } else { (1000 * @empty).ceil_div(@slots) }
+  "{tenths / 10}.{tenths % 10}%"
 }
 
-fn finest(records: [Record], limit: Limit) -> Grains? {
-  offered = LineGrain.all.flat_map(line => DayGrain.all.map(day => Grains { line, day }))
-  fitting =
-    offered.filter(grains => 100 * records.size >= (100 - limit) * 4 * grains.blocks(records))
-  fitting
-    .sorted_by(grains => (Int(grains.line) + Int(grains.day), -grains.group_sizes(records).size))
-    .first()
-}
+type Copies = Int where 1 <= it <= 9
+type Few = Int where 1 <= it <= 3
+type Limit = Int where 0 <= it <= 100
+type Batch = List<(Record, Copies)> where it.size <= 6
 
-fn act(edit records: List<Record>, action: Action) {
+// A grouping is chosen by its position among those that are offered.
+type Action =
+  | insert(Batch)
+  | delete(Term, Terms)
+  | start_regrouping(u8, Few)
+  | regroup(u8, Few)
+  | follow_advice(Limit)
+
+type Actions = List<(Action, Terms)> where it.size <= 8
+
+data Model { layout: Layout, records: List<Record> = [] }
+
+fn Model.act(edit self, action: Action) {
   match action {
     :insert(batch) => {
       added = batch.flat_map(((record, copies)) => List.filled(copies, record))
       _ = output("t insert", header + added.map(record => record.text()).join("\n"))
-      records.extend(added)
+      @records.extend(added)
     }
-    :delete(first, rest) => {
-      terms = rest + [first]
-      count = records.count(record => matches(terms, record))
-      expect output("t delete {words(terms)}").starts_with("deleted {count} row")
-      records.retain(record => not matches(terms, record))
-    }
-    :start_regrouping(grains, size) => {
-      _ = output(
-        "t regroup --to line:{grains.line.width} --to day:{grains.day} --step-size {size} --steps 2"
-      )
-    }
-    :follow_advice(limit) => expect_advice_followed(records, limit)
+    :delete(first, rest) => @delete(rest + [first])
+    :start_regrouping(choice, size) => _ = @regroup(choice, "--step-size {size} --steps 2")
+    :regroup(choice, size) =>
+      @expect_grouped(@layout.outcome(@regroup(choice, "--step-size {size}"), @records))
+    :follow_advice(limit) => @expect_advice_followed(limit)
   }
 }
 
-fn expect_advice_followed(records: [Record], limit: Limit) {
+fn Model.delete(edit self, terms: [Term]) {
+  shares = listed_blocks().map(block => block.share_named(terms))
+  rows = @records.count(record => matches(terms, record)).with_noun("row", "rows")
+  unread = shares.count(share => share is :everything).with_noun("block", "blocks")
+  expect output("t delete {words(terms)}")
+    == "deleted {rows}: {unread} freed unread, {shares.count(share => share is :part)} read\n"
+  @records.retain(record => not matches(terms, record))
+}
+
+fn Model.regroup(self, choice: u8, options: Str) -> Places {
+  offered = @layout.offered()
+  places = offered[Int(choice) % offered.size]
+  _ = output("t regroup --to {@layout.grains(places).join(" --to ")} {options}")
+  places
+}
+
+fn Model.expect_grouped(self, outcome: Outcome) {
+  expect status_of("grouping") == @layout.grains(outcome.places).join(" ")
+  expect listed_blocks().map(block => block.rows).sorted() == outcome.block_rows
+  expect status_of("free blocks") == "0" and status_of("waste").cut(',').0 == outcome.waste()
+}
+
+fn Model.expect_advice_followed(self, limit: Limit) {
+  outcomes = @layout.offered().map(places => @layout.outcome(places, @records))
+  finest = outcomes
+    .filter(outcome => 100 * outcome.empty <= limit * outcome.slots)
+    .sorted_by(outcome => (outcome.places.sum(), -outcome.combinations))
+    .first()
+
   advice = run_command("t advise --waste-limit {limit}")
-  regrouping = run_command("t regroup --waste-limit {limit} --step-size 2")
-  best = finest(records, limit) else {
-    expect advice.exit_code == 1 and regrouping.exit_code == 1
-    return
+  forecasts = advice.stdout.lines()[1..]
+  expect forecasts.size == outcomes.size
+  for at, outcome in outcomes {
+    figures = ["{outcome.combinations}", "{outcome.block_rows.size}", outcome.waste()]
+    expect forecasts[at].words()
+      .list()
+      .join(" ")
+      .starts_with((@layout.grains(outcome.places) + figures).join(" "))
+    expect forecasts[at].ends_with("recommended") == (finest == outcome)
   }
 
-  promised = advice.stdout.lines().first_where(line => line.ends_with("recommended"))
-    else panic("one is recommended")
-  expect promised.starts_with(best.label()) and regrouping.exit_code == 0
-  expect status_of("grouping") == best.label()
-  expect status_of("blocks") == "{best.blocks(records)}" and status_of("free blocks") == "0"
-  expect promised.contains(" {status_of("waste").cut(',').0} ")
+  regrouping = run_command("t regroup --waste-limit {limit} --step-size 2")
+  exit_code = if finest is none { 1 } else { 0 }
+  expect advice.exit_code == exit_code and regrouping.exit_code == exit_code
+  if finest is some(best) { @expect_grouped(best) }
 }
 
-test "the table agrees with a plain list" (start: Batch, actions: Actions) with scenarios {
-  set_time_limit(120s)
-  with_empty_table(() => {
-    var records = List<Record>()
-    act(edit records, :insert(start))
+fn Model.expect_answers(self, terms: [Term]) {
+  expected = @records.filter(record => matches(terms, record)).map(record => record.text())
+  printed =
+    output("t query {words(terms)}").strip_prefix(header) else panic("a query prints the header")
+  expect lines_of(printed) == expected.sorted()
+  expect output("t query {words(terms)} --count") == "{expected.size}\n"
+}
+
+fn expect_agreement(layout: Layout, start: Batch, actions: Actions) {
+  with_table(layout.create_command(), () => {
+    var model = Model { layout }
+    model.act(:insert(start))
     for (action, terms) in actions {
-      act(edit records, action)
-      expected = records.filter(record => matches(terms, record)).map(record => record.text())
-      expect rows_of("t query {words(terms)}") == expected.sorted()
-      expect output("t query {words(terms)} --count") == "{expected.size}\n"
-      expect rows_of("t query") == records.map(record => record.text()).sorted()
+      model.act(action)
+      model.expect_answers(terms)
+      model.expect_answers([])
       expect output("t check") == "ok\n"
     }
   })
+}
+
+fn offer(field: Field, grains: Str) -> Offer {
+  Offer { field, grains: grains.words().map(grain => "{grain}") }
+}
+
+test "a table by line, day and defect agrees with a plain list" (start: Batch, actions: Actions)
+    with scenarios {
+  set_time_limit(120s)
+  offers = [offer(:line, "1 10"), offer(:day, "day week month"), offer(:defect, "exact")]
+  expect_agreement(Layout { offers, page_rows: 2, block_pages: 2 }, start, actions)
+}
+
+test "a table whose grains don't nest agrees with a plain list" (start: Batch, actions: Actions)
+    with scenarios {
+  set_time_limit(120s)
+  offers = [offer(:line, "2 3"), offer(:day, "week month quarter year")]
+  expect_agreement(Layout { offers, page_rows: 1, block_pages: 3 }, start, actions)
+}
+
+test "a table whose attributes are out of order agrees with a plain list" (
+  start: Batch,
+  actions: Actions,
+) with scenarios {
+  set_time_limit(120s)
+  offers = [
+    offer(:defect, "exact"),
+    offer(:panel, "1 2"),
+    offer(:day, "day week month quarter year"),
+  ]
+  expect_agreement(Layout { offers, page_rows: 5, block_pages: 1 }, start, actions)
+}
+
+test "a table by one attribute agrees with a plain list" (start: Batch, actions: Actions)
+    with scenarios {
+  set_time_limit(120s)
+  expect_agreement(
+    Layout { offers: [offer(:line, "2 3 5 20")], page_rows: 2, block_pages: 1 },
+    start,
+    actions,
+  )
 }
