@@ -86,6 +86,8 @@ Proved:
 
 Checked at run time:
 - Every row is checked against its block's combination as it's written.
+- The rows are counted before each change or step is saved. If it would leave more or fewer than it
+  should, the program stops, and the table stays as it was.
 - Every block and catalog record is checked against its checksum as it's read.
 
 Only tested:

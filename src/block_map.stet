@@ -77,7 +77,9 @@ pub type BlockMap {
   pub readonly blocks: Map<BlockId, Block>,
   pub readonly indexes: List<Index>,
   pub readonly unfilled: Map<Combination, BlockId>,
+  pub readonly row_count: Size = 0,
 }
+  claim @row_count == @blocks.values().sum(block => block.rows)
   claim every _, block in @blocks { block.suits(@indexes) }
   claim every at, index in @indexes { agrees(index, at, @blocks) }
   // An empty block is never kept.
@@ -115,6 +117,7 @@ pub fn BlockMap.add(edit self, id: BlockId, take block: Block) {
 
   for at, edit index in @indexes { index.add(block.combination[at].span, id) }
   if block.rows < @rows_per_block { @unfilled[block.combination] = id }
+  @row_count += block.rows
   @blocks[id] = block
 }
 
@@ -127,6 +130,7 @@ pub fn BlockMap.remove(edit self, id: BlockId) -> Block? {
   block = try @blocks.swap_remove(id)
   for at, edit index in @indexes { index.remove(block.combination[at].span, id) }
   if block.rows < @rows_per_block { _ = @unfilled.swap_remove(block.combination) }
+  @row_count -= block.rows
   block
 }
 
@@ -171,12 +175,6 @@ fn BlockMap.narrow(self, edit found: Set<BlockId>, condition: Condition) {
 }
 
 pub fn BlockMap.ids(self) -> List<BlockId> { @blocks.keys().sorted() }
-
-pub fn BlockMap.row_count(self) -> Size {
-  var rows: Size = 0
-  for _, block in @blocks { rows += block.rows }
-  rows
-}
 
 // How many blocks the file needs room for, which is one more than the highest in use.
 pub fn BlockMap.extent(self) -> Size {

@@ -21,7 +21,7 @@ test "each index points to the blocks of each bucket" {
   expect map.indexes[0].entries.get(:range(1, 1)) == Set.of<BlockId>([0, 1, 5])
   expect map.indexes[1].entries.get(:text("dent")) == Set.of<BlockId>([0, 1])
   expect map.unfilled.get(sample_block(1, "dent", 1).combination) == 1
-  expect map.ids() == [0, 1, 5] and map.row_count() == 7
+  expect map.ids() == [0, 1, 5] and map.row_count == 7
 }
 
 test "a bucket leaves its index with its last block" {

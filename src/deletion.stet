@@ -19,7 +19,7 @@ pub fn delete(edit writer: Writer, filter: Filter) -> Deletion {
     }
   }
 
-  writer.commit()
+  writer.commit(rows_gained: -deletion.rows)
   deletion
 }
 

@@ -77,7 +77,7 @@ fn insert(folder: Path, file: Path?) {
   var input = csv_rows.Input.open(file), writer = Writer.open(folder)
   columns = writer.store.catalog.definition.columns
   count = input.each_row(columns, stored => writer.add_row(stored))
-  writer.commit()
+  writer.commit(rows_gained: count)
   Console.print("inserted {count.with_noun("row", "rows")}")
 }
 

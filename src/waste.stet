@@ -5,7 +5,7 @@ import ./definition { Percent }
 pub data Room { slots: Size, rows: Size } where rows <= slots
 
 pub fn Room.of_blocks(map: BlockMap) -> Room {
-  Room { slots: map.blocks.size * map.rows_per_block, rows: map.row_count() }
+  Room { slots: map.blocks.size * map.rows_per_block, rows: map.row_count }
 }
 
 // Room with no slots wastes nothing.

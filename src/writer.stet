@@ -10,6 +10,7 @@ const batch_size = 32 << 20
 pub type Writer {
   pub readonly store: Store,
   free: FreeBlocks,
+  saved_row_count: Size,
   changed: Set<BlockId> = Set(),
   waiting: Map<Combination, List<u8>> = Map(),
   waiting_size: Size = 0,
@@ -29,7 +30,11 @@ pub fn Writer.open(folder: Path) -> Writer {
   // built on its journal until that has been saved afresh.
   if store.catalog.has_journal { store.save_checkpoint() }
   store.trim()
-  Writer { free: FreeBlocks(store.catalog.map), store }
+  Writer {
+    free: FreeBlocks(store.catalog.map),
+    saved_row_count: store.catalog.map.row_count,
+    store,
+  }
 }
 
 fn Store.save_checkpoint(edit self) { io.save("{@folder}/catalog", @catalog.next_checkpoint()) }
@@ -81,20 +86,22 @@ fn Writer.fill_blocks(edit self, combination: Combination, rows: [u8]) {
   }
 }
 
-// Makes the change durable, by saving a checkpoint.
-pub fn Writer.commit(edit self) {
-  @sync_rows()
+// Makes the change durable, by saving a checkpoint. `rows_gained` is how many rows the caller meant
+// to add to the table, or is negative for a deletion.
+pub fn Writer.commit(edit self, rows_gained: Int) {
+  @sync_rows(rows_gained)
   @store.save_checkpoint() catch e { fail Unconfirmed { cause: e } }
   @changed.clear()
+  @saved_row_count = @store.catalog.map.row_count
 
   // The change is saved, so this mustn't make it look as if it failed.
   @store.trim() catch e { Log.line("couldn't give back the free blocks' room: {e}") }
   @free = FreeBlocks(@store.catalog.map)
 }
 
-// Makes a small change durable, by adding it to the journal.
+// Makes a small change that only moves rows durable, by adding it to the journal.
 pub fn Writer.commit_step(edit self) {
-  @sync_rows()
+  @sync_rows(rows_gained: 0)
   journal = io.open_to_write("{@store.folder}/catalog", create: false)
   position = @store.catalog.end
   journal.write_at(position, @store.catalog.next_step(@changed))
@@ -103,8 +110,13 @@ pub fn Writer.commit_step(edit self) {
   @free.reuse_released()
 }
 
-fn Writer.sync_rows(edit self) {
+// The rows are counted while the saved catalog still has the old blocks, so a slip loses none.
+fn Writer.sync_rows(edit self, rows_gained: Int) {
   @write_waiting()
+  if @store.catalog.map.row_count != @saved_row_count + rows_gained {
+    panic("the change would lose or repeat rows, so it wasn't saved")
+  }
+
   @store.file.sync()
 }
 
@@ -112,12 +124,12 @@ fn Writer.sync_rows(edit self) {
 pub fn Writer.start_regrouping(edit self, take grouping: Grouping) {
   @store.catalog.grouping = grouping
   @store.catalog.is_regrouping = true
-  @commit()
+  @commit(rows_gained: 0)
 }
 
 pub fn Writer.finish_regrouping(edit self) {
   @store.catalog.is_regrouping = false
-  @commit()
+  @commit(rows_gained: 0)
 }
 
 pub type Meanwhile = unchanged | changed
