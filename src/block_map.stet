@@ -178,6 +178,8 @@ pub fn BlockMap.ids(self) -> List<BlockId> { @blocks.keys().sorted() }
 
 // How many blocks the file needs room for, which is one more than the highest in use.
 pub fn BlockMap.extent(self) -> Size {
+  claim every id, _ in @blocks { id < result }
+
   var extent: Size = 0
   for id, _ in @blocks { extent = max(extent, id + 1) }
   extent

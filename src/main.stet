@@ -15,6 +15,10 @@ import ./regrouping { StepSize }
 import ./reports
 import ./store { Store, Writer }
 
+// The claims about what may be written over are on these functions, so there's no other way.
+claim never uses io.File.write_at except [Store.append, Store.save_step]
+claim never uses io.File.resize except [Store.trim]
+
 // Keeps a table whose rows are stored in blocks, by their combination of chosen attributes.
 data Options { folder: cli.File, command: Command }
 

@@ -14,7 +14,7 @@ pub type Pages {
   block_size: Size,
   row_size: Size,
   rows_per_page: Size,
-}
+} where rows_per_page >= 1 and rows_per_page * row_size <= page_size
 
 pub fn Pages.new(definition: Definition) -> Pages {
   Pages {
@@ -26,8 +26,22 @@ pub fn Pages.new(definition: Definition) -> Pages {
   }
 }
 
+spec fn Pages.slot_start(self, slot: Int) -> Int {
+  page = slot / @rows_per_page
+  page * @page_size + (slot - page * @rows_per_page) * @row_size
+}
+
 fn Pages.slot_offset(self, slot: Size) -> Size {
+  claim result == @slot_start(slot)
+
   slot / @rows_per_page * @page_size + slot % @rows_per_page * @row_size
+}
+
+// So a write that starts at one slot spares all of those before it.
+pub proof fn slots_never_overlap(pages: Pages, earlier: Int, later: Int) {
+  claim if 0 <= earlier < later {
+    pages.slot_start(earlier) + pages.row_size <= pages.slot_start(later)
+  }
 }
 
 // Returns the block's rows, end to end.
@@ -43,8 +57,15 @@ pub fn Pages.read(self, file: io.File, id: BlockId, block: Block) -> List<u8> {
 
 // Writes rows to the block's next slots. They aren't durable until the file is synced.
 pub fn Pages.append(self, file: io.File, id: BlockId, edit block: Block, rows: [u8]) {
-  require @slot_offset(block.rows + rows.size / @row_size) <= @block_size
+  require rows.size % @row_size == 0
   require rows.chunks(@row_size).all(row => belongs(Row.decode(row, @columns), block.combination))
+  claim block.combination == old block.combination and block.rows >= old block.rows
+
+  // It writes only to this block, and only after the rows that it had.
+  claim before io.File.write_at(_, at, bytes) {
+    at == id * @block_size + @slot_start(old block.rows)
+      and at + bytes.size <= (id + 1) * @block_size
+  }
 
   start = @slot_offset(block.rows)
   var out = List<u8>()
@@ -53,6 +74,8 @@ pub fn Pages.append(self, file: io.File, id: BlockId, edit block: Block, rows: [
     out.extend(row)
     block.rows += 1
   }
+
+  if start + out.size > @block_size { panic("rows are only written to a block that has room") }
 
   // A block is written in full when it's claimed, so the file has no gaps (see `trim`).
   if start == 0 { out.grow_to(@block_size, 0) }

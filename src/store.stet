@@ -14,7 +14,16 @@ import ./free_blocks { FreeBlocks }
 import ./pages { Pages }
 import ./problems { Unconfirmed, refusal }
 
-pub type Store { folder: Path, file: io.File, pages: Pages, pub readonly catalog: Catalog }
+// `saved` is for proofs. It has the blocks of the catalog as it was last read or saved.
+pub type Store {
+  folder: Path,
+  file: io.File,
+  pages: Pages,
+  pub readonly catalog: Catalog,
+  saved: ProofOnly<Map<BlockId, Block>>,
+}
+
+spec fn Store.is_saved(self) -> Bool { identical(@saved, @catalog.map.blocks) }
 
 pub fn create(folder: Path, take definition: Definition) {
   io.make_folders(folder)
@@ -38,8 +47,16 @@ pub fn Store.open_to_read(folder: Path) -> Store {
 }
 
 fn Store.load(folder: Path, take file: io.File) -> Store {
+  claim if succeeds { result.is_saved() }
+
   catalog = Catalog.recover(io.read("{folder}/catalog"))
-  Store { folder, file, pages: Pages(catalog.definition), catalog }
+  Store {
+    folder,
+    file,
+    pages: Pages(catalog.definition),
+    saved: proof_only(catalog.map.blocks),
+    catalog,
+  }
 }
 
 // Returns the stored rows of a block that's in use, end to end.

@@ -15,6 +15,25 @@ pub type Writer {
   waiting: Map<Combination, List<u8>> = Map(),
   waiting_size: Size = 0,
 }
+  // A block that's free, or will be once the change is saved, isn't in use.
+  claim every id, _ in @store.catalog.map.blocks { not @free.has(id) and not @free.holds_back(id) }
+  // A block that the saved catalog points to isn't free.
+  claim every id, _ in @store.saved { not @free.has(id) }
+  // If it's still in use, it has only gained rows.
+  claim every id, block in @store.catalog.map.blocks { @store.spares_saved_rows(id, block) }
+  claim @store.differs_only_in(@changed)
+
+spec fn Store.spares_saved_rows(self, id: BlockId, block: Block) -> Bool {
+  if @saved.get(id) is some(saved) {
+    saved.combination == block.combination and saved.rows <= block.rows
+  }
+}
+
+spec fn Store.differs_only_in(self, changed: Set<BlockId>) -> Bool {
+  every id: BlockId {
+    changed.has(id) or @saved.get(id) == @catalog.map.blocks.get(id)
+  }
+}
 
 pub fn Writer.open(folder: Path) -> Writer {
   require_table(folder)
@@ -37,9 +56,46 @@ pub fn Writer.open(folder: Path) -> Writer {
   }
 }
 
-fn Store.save_checkpoint(edit self) { io.save("{@folder}/catalog", @catalog.next_checkpoint()) }
+fn Store.save_checkpoint(edit self) {
+  claim if succeeds { io.save returned _ } else { identical(@saved, old @saved) }
 
-fn Store.trim(self) { @pages.trim(@file, @catalog.map.extent()) }
+  io.save("{@folder}/catalog", @catalog.next_checkpoint())
+  @saved = proof_only(@catalog.map.blocks)
+}
+
+fn Store.save_step(edit self, changed: Set<BlockId>) {
+  proved require @differs_only_in(changed)
+  claim if succeeds { io.File.write_at returned _ } else { identical(@saved, old @saved) }
+  claim if succeeds {
+    after io.File.write_at returned _ { io.File.sync returned _ }
+  }
+
+  journal = io.open_to_write("{@folder}/catalog", create: false)
+  position = @catalog.end
+  journal.write_at(position, @catalog.next_step(changed))
+  journal.sync()
+  @saved = proof_only(@catalog.map.blocks)
+}
+
+fn Store.trim(self) {
+  proved require @is_saved()
+
+  // No block that the saved catalog points to is cut off.
+  claim before Pages.trim(_, _, blocks) {
+    every id, _ in @saved { id < blocks }
+  }
+
+  @pages.trim(@file, @catalog.map.extent())
+}
+
+// Writes rows after those that the block has, and puts it in use.
+fn Store.append(edit self, id: BlockId, take block: Block, rows: [u8]) {
+  // Nothing is written over a row that's in use, or that a crash would bring back.
+  proved require not @catalog.map.blocks.has(id) and @spares_saved_rows(id, block)
+
+  @pages.append(@file, id, edit block, rows)
+  @catalog.map.add(id, block)
+}
 
 // Adds a row, in its stored form, to its combination under the table's grouping.
 pub fn Writer.add_row(edit self, stored: [u8]) {
@@ -52,9 +108,10 @@ pub fn Writer.add_row(edit self, stored: [u8]) {
 
 // Takes a block that's in use out of the table, along with its rows.
 pub fn Writer.release(edit self, id: BlockId) -> Block {
+  block = @store.catalog.map.remove(id) else panic("only a block that's in use is released")
   @free.release(id)
   @changed.add(id)
-  @store.catalog.map.remove(id) else panic("only a block that's in use is released")
+  block
 }
 
 fn Writer.write_waiting(edit self) {
@@ -65,30 +122,33 @@ fn Writer.write_waiting(edit self) {
 
 // Fills the combination's block that has room, and then claims as many more as the rows need.
 fn Writer.fill_blocks(edit self, combination: Combination, rows: [u8]) {
-  row_size = @store.catalog.definition.row_size()
-
   // One checksum covers a whole block, so rows that joined damaged ones could never be read. If
   // this change has written to the block, it has been checked already.
   if @store.catalog.map.unfilled.get(combination) is some(id) and not @changed.has(id) {
     _ = @store.read_block(id)
   }
 
-  edit map = @store.catalog.map
   var left = rows
-  while not left.is_empty() {
-    id = map.unfilled.get(combination) else @free.claim_lowest()
-    var block = map.remove(id) else Block { combination, rows: 0, checksum: 0 }
-    fitting = left.first_items((map.rows_per_block - block.rows) * row_size)
-    @store.pages.append(@store.file, id, edit block, fitting)
-    map.add(id, block)
-    @changed.add(id)
-    left = left[fitting.size..]
-  }
+  while not left.is_empty() { left = left[@fill_block(combination, left)..] }
+}
+
+// Adds as many of the rows as fit in one block, and returns how many bytes they take.
+fn Writer.fill_block(edit self, combination: Combination, rows: [u8]) -> Size {
+  id = @store.catalog.map.unfilled.get(combination) else @free.claim_lowest()
+  @changed.add(id)
+  block = @store.catalog.map.remove(id) else Block { combination, rows: 0, checksum: 0 }
+  room = @store.catalog.map.rows_per_block - block.rows
+  fitting = rows.first_items(room * @store.catalog.definition.row_size())
+  @store.append(id, block, fitting)
+  fitting.size
 }
 
 // Makes the change durable, by saving a checkpoint. `rows_gained` is how many rows the caller meant
 // to add to the table, or is negative for a deletion.
 pub fn Writer.commit(edit self, rows_gained: Int) {
+  claim before Store.save_checkpoint(_) { Writer.sync_rows returned _ }
+  claim if succeeds { @store.is_saved() }
+
   @sync_rows(rows_gained)
   @store.save_checkpoint() catch e { fail Unconfirmed { cause: e } }
   @changed.clear()
@@ -101,17 +161,21 @@ pub fn Writer.commit(edit self, rows_gained: Int) {
 
 // Makes a small change that only moves rows durable, by adding it to the journal.
 pub fn Writer.commit_step(edit self) {
+  claim before Store.save_step(_, _) { Writer.sync_rows returned _ }
+  claim if succeeds { @store.is_saved() }
+
   @sync_rows(rows_gained: 0)
-  journal = io.open_to_write("{@store.folder}/catalog", create: false)
-  position = @store.catalog.end
-  journal.write_at(position, @store.catalog.next_step(@changed))
-  journal.sync()
+  @store.save_step(@changed)
   @changed.clear()
   @free.reuse_released()
 }
 
 // The rows are counted while the saved catalog still has the old blocks, so a slip loses none.
 fn Writer.sync_rows(edit self, rows_gained: Int) {
+  claim if succeeds {
+    io.File.sync returned _ and after io.File.write_at returned _ { io.File.sync returned _ }
+  }
+
   @write_waiting()
   if @store.catalog.map.row_count != @saved_row_count + rows_gained {
     panic("the change would lose or repeat rows, so it wasn't saved")
