@@ -12,9 +12,9 @@ pub type Pages {
   columns: List<Column>,
   page_size: Size,
   block_size: Size,
-  row_size: Size,
+  pub readonly row_size: Size,
   rows_per_page: Size,
-} where rows_per_page >= 1 and rows_per_page * row_size <= page_size
+} where row_size >= 1 and rows_per_page >= 1 and rows_per_page * row_size <= page_size
 
 pub fn Pages.new(definition: Definition) -> Pages {
   Pages {

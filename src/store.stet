@@ -11,19 +11,26 @@ import ./combinations { Combination, combination_of }
 import ./definition { Definition, Grouping }
 import ./frames
 import ./free_blocks { FreeBlocks }
+import ./packing { rows_in, rows_join }
 import ./pages { Pages }
 import ./problems { Unconfirmed, refusal }
 
-// `saved` is for proofs. It has the blocks of the catalog as it was last read or saved.
+// The last two fields are for proofs. `saved` has the blocks of the catalog as it was last read or
+// saved, and `written` has the rows that have been written to blocks since then.
 pub type Store {
   folder: Path,
   file: io.File,
   pages: Pages,
   pub readonly catalog: Catalog,
   saved: ProofOnly<Map<BlockId, Block>>,
+  written: ProofOnly<List<List<u8>>> = proof_only([]),
 }
 
-spec fn Store.is_saved(self) -> Bool { identical(@saved, @catalog.map.blocks) }
+spec fn Store.is_saved(self) -> Bool {
+  identical(@saved, @catalog.map.blocks) and @written.is_empty()
+}
+
+pub fn Store.row_size(self) -> Size { @pages.row_size }
 
 pub fn create(folder: Path, take definition: Definition) {
   io.make_folders(folder)

@@ -22,6 +22,21 @@ pub type Writer {
   // If it's still in use, it has only gained rows.
   claim every id, block in @store.catalog.map.blocks { @store.spares_saved_rows(id, block) }
   claim @store.differs_only_in(@changed)
+  claim every _, rows in @waiting { rows.size % @store.row_size() == 0 }
+
+// How many times the change has put this row in the table, whether it's written or still waiting.
+pub spec fn Writer.copies_added(self, row: [u8]) -> Int {
+  @store.written.count_of(row) + copies_in(@waiting.entry_list(), @store.row_size(), row)
+}
+
+// Says that the store has written each row that was added, just once, and no other.
+spec fn Writer.is_all_written(self, store: Store) -> Bool {
+  every row: List<u8> { store.written.count_of(row) == @copies_added(row) }
+}
+
+spec fn copies_in(runs: [MapEntry<Combination, List<u8>>], row_size: Int, row: [u8]) -> Int {
+  runs.sum(run => rows_in(run.value, row_size).count_of(row))
+}
 
 spec fn Store.spares_saved_rows(self, id: BlockId, block: Block) -> Bool {
   if @saved.get(id) is some(saved) {
@@ -60,7 +75,7 @@ fn Store.save_checkpoint(edit self) {
   claim if succeeds { io.save returned _ } else { identical(@saved, old @saved) }
 
   io.save("{@folder}/catalog", @catalog.next_checkpoint())
-  @saved = proof_only(@catalog.map.blocks)
+  @mark_saved()
 }
 
 fn Store.save_step(edit self, changed: Set<BlockId>) {
@@ -74,7 +89,12 @@ fn Store.save_step(edit self, changed: Set<BlockId>) {
   position = @catalog.end
   journal.write_at(position, @catalog.next_step(changed))
   journal.sync()
+  @mark_saved()
+}
+
+fn Store.mark_saved(edit self) {
   @saved = proof_only(@catalog.map.blocks)
+  @written = proof_only([])
 }
 
 fn Store.trim(self) {
@@ -94,14 +114,25 @@ fn Store.append(edit self, id: BlockId, take block: Block, rows: [u8]) {
   proved require not @catalog.map.blocks.has(id) and @spares_saved_rows(id, block)
 
   @pages.append(@file, id, edit block, rows)
+  @written = proof_only(@written + rows_in(rows, @row_size()))
   @catalog.map.add(id, block)
 }
 
 // Adds a row, in its stored form, to its combination under the table's grouping.
 pub fn Writer.add_row(edit self, stored: [u8]) {
+  require stored.size == @store.row_size()
+  claim if succeeds {
+    every row: List<u8> {
+      @copies_added(row) == (old self).copies_added(row) + Int(row == stored)
+    }
+  }
+
   row = Row.decode(stored, @store.catalog.definition.columns)
   combination = combination_of(row, @store.catalog.definition, @store.catalog.grouping)
-  @waiting.get_or_insert(combination, []).extend(stored)
+  edit run = @waiting.get_or_insert(combination, [])
+  proof rows_join(run, stored, stored.size)
+  prove identical(rows_in(stored, stored.size), [stored])
+  run.extend(stored)
   @waiting_size += stored.size
   if @waiting_size >= batch_size { @write_waiting() }
 }
@@ -115,6 +146,11 @@ pub fn Writer.release(edit self, id: BlockId) -> Block {
 }
 
 fn Writer.write_waiting(edit self) {
+  claim @waiting.is_empty()
+  claim if succeeds {
+    every row: List<u8> { @copies_added(row) == (old self).copies_added(row) }
+  }
+
   waiting = replace(edit @waiting, Map())
   @waiting_size = 0
   for combination, rows in waiting { @fill_blocks(combination, rows) }
@@ -122,6 +158,10 @@ fn Writer.write_waiting(edit self) {
 
 // Fills the combination's block that has room, and then claims as many more as the rows need.
 fn Writer.fill_blocks(edit self, combination: Combination, rows: [u8]) {
+  claim if succeeds {
+    identical(@store.written, old @store.written + rows_in(rows, @store.row_size()))
+  }
+
   // One checksum covers a whole block, so rows that joined damaged ones could never be read. If
   // this change has written to the block, it has been checked already.
   if @store.catalog.map.unfilled.get(combination) is some(id) and not @changed.has(id) {
@@ -129,16 +169,31 @@ fn Writer.fill_blocks(edit self, combination: Combination, rows: [u8]) {
   }
 
   var left = rows
-  while not left.is_empty() { left = left[@fill_block(combination, left)..] }
+  while not left.is_empty() {
+    invariant identical(
+      @store.written + rows_in(left, @store.row_size()),
+      old @store.written + rows_in(rows, @store.row_size()),
+    )
+
+    size = @fill_block(combination, left)
+    proof rows_join(left[..size], left[size..], @store.row_size())
+    left = left[size..]
+  }
 }
 
 // Adds as many of the rows as fit in one block, and returns how many bytes they take.
 fn Writer.fill_block(edit self, combination: Combination, rows: [u8]) -> Size {
+  claim if succeeds {
+    result <= rows.size
+      and result % @store.row_size() == 0
+      and identical(@store.written, old @store.written + rows_in(rows[..result], @store.row_size()))
+  }
+
   id = @store.catalog.map.unfilled.get(combination) else @free.claim_lowest()
   @changed.add(id)
   block = @store.catalog.map.remove(id) else Block { combination, rows: 0, checksum: 0 }
   room = @store.catalog.map.rows_per_block - block.rows
-  fitting = rows.first_items(room * @store.catalog.definition.row_size())
+  fitting = rows.first_items(room * @store.row_size())
   @store.append(id, block, fitting)
   fitting.size
 }
@@ -146,7 +201,10 @@ fn Writer.fill_block(edit self, combination: Combination, rows: [u8]) -> Size {
 // Makes the change durable, by saving a checkpoint. `rows_gained` is how many rows the caller meant
 // to add to the table, or is negative for a deletion.
 pub fn Writer.commit(edit self, rows_gained: Int) {
-  claim before Store.save_checkpoint(_) { Writer.sync_rows returned _ }
+  claim before Store.save_checkpoint(saving) {
+    Writer.sync_rows returned _ and (old self).is_all_written(saving)
+  }
+
   claim if succeeds { @store.is_saved() }
 
   @sync_rows(rows_gained)
@@ -161,7 +219,10 @@ pub fn Writer.commit(edit self, rows_gained: Int) {
 
 // Makes a small change that only moves rows durable, by adding it to the journal.
 pub fn Writer.commit_step(edit self) {
-  claim before Store.save_step(_, _) { Writer.sync_rows returned _ }
+  claim before Store.save_step(saving, _) {
+    Writer.sync_rows returned _ and (old self).is_all_written(saving)
+  }
+
   claim if succeeds { @store.is_saved() }
 
   @sync_rows(rows_gained: 0)
