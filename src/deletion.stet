@@ -11,7 +11,7 @@ pub fn delete(edit writer: Writer, filter: Filter) -> Deletion {
   var deletion = Deletion {}
   for id in writer.store.catalog.map.find(filter) {
     if filter.covers(writer.store.catalog.map.blocks[id].combination) {
-      deletion.rows += writer.release(id).rows
+      deletion.rows += writer.drop_block(id).rows
       deletion.blocks_dropped += 1
     } else {
       deletion.rows += delete_within(edit writer, id, filter)
@@ -26,13 +26,13 @@ pub fn delete(edit writer: Writer, filter: Filter) -> Deletion {
 // If any row matches, this releases the block and adds its other rows again. That leaves the saved
 // block whole until the commit, and packs the rows that are kept. Returns how many matched.
 fn delete_within(edit writer: Writer, id: BlockId, filter: Filter) -> Size {
-  rows = writer.store.read_block(id)
+  contents = writer.store.read_block(id)
   definition = writer.store.catalog.definition
-  kept = rows.chunks(definition.row_size())
-    .filter(stored => not filter.matches(Row.decode(stored, definition.columns)))
+  kept =
+    contents.rows().filter(stored => not filter.matches(Row.decode(stored, definition.columns)))
   matched = writer.store.catalog.map.blocks[id].rows - kept.size
   if matched > 0 {
-    _ = writer.release(id)
+    writer.take_block(contents)
     for stored in kept { writer.add_row(stored) }
   }
 

@@ -6,6 +6,7 @@ import ./block_map { Block, BlockId }
 import ./columns { Column, Row }
 import ./combinations { belongs }
 import ./definition { Definition }
+import ./packing { chunks_are_rows, rows_in }
 import ./problems { damage }
 
 pub type Pages {
@@ -44,15 +45,40 @@ pub proof fn slots_never_overlap(pages: Pages, earlier: Int, later: Int) {
   }
 }
 
-// Returns the block's rows, end to end.
-pub fn Pages.read(self, file: io.File, id: BlockId, block: Block) -> List<u8> {
+// The stored rows of a block. Only a read that has passed its checksum makes one.
+pub type Contents { pub readonly id: BlockId, packed: List<u8>, row_size: Size } where row_size >= 1
+
+pub spec fn Contents.row_list(self) -> List<List<u8>> { rows_in(@packed, @row_size) }
+
+pub fn Contents.rows(self) -> ListParts<u8> {
+  from self
+  claim identical(result.remaining(), @row_list())
+
+  proof chunks_are_rows(@packed, @row_size)
+  @packed.chunks(@row_size)
+}
+
+pub fn Contents.row_count(self) -> Size {
+  claim result == @row_list().size
+
+  proof chunks_are_rows(@packed, @row_size)
+  @packed.size.ceil_div(@row_size)
+}
+
+pub fn Pages.read(self, file: io.File, id: BlockId, block: Block) -> Contents {
+  claim if succeeds { result.id == id and result.row_list().size == block.rows }
+  claim if succeeds { crc.crc32c(0, result.packed) == block.checksum }
+
   used = file.read_exact(id * @block_size, @slot_offset(block.rows - 1) + @row_size)
     else fail damage("block {id} is cut short")
 
   var rows = List<u8>()
   for page in used.chunks(@page_size) { rows.extend(page.first_items(@rows_per_page * @row_size)) }
   if crc.crc32c(0, rows) != block.checksum { fail damage("block {id} fails its checksum") }
-  rows
+
+  contents = Contents { id, packed: rows, row_size: @row_size }
+  if contents.row_count() != block.rows { panic("a read takes in just the block's rows") }
+  contents
 }
 
 // Writes rows to the block's next slots. They aren't durable until the file is synced.

@@ -14,7 +14,7 @@ test "rows fill a block's slots, and none straddles two pages" {
   small_pages().append(file, 1, edit block, "aaaa")
   small_pages().append(file, 1, edit block, "bbbbcccc")
   expect file.read_all()[18..] == "aaaabbbb\0cccc\0\0\0\0\0".bytes
-  expect small_pages().read(file, 1, block) == "aaaabbbbcccc".bytes
+  expect small_pages().read(file, 1, block).packed == "aaaabbbbcccc".bytes
 }
 
 test "a block that's changed or cut short is reported" {

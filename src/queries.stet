@@ -10,17 +10,17 @@ pub data Tally { rows: Size = 0, blocks_read: Size = 0 }
 // Goes on past a damaged block, and fails at the end, so that no row of a sound block is out of
 // reach.
 pub fn each_match<E>(store: Store, filter: Filter, visit: fn(Row) fails E) -> Tally {
-  definition = store.catalog.definition
+  columns = store.catalog.definition.columns
   var tally = Tally {}, first_damage: Damage? = none
   for id in store.catalog.map.find(filter) {
     tally.blocks_read += 1
-    rows = store.read_block(id) catch Damage(found) {
+    contents = store.read_block(id) catch Damage(found) {
       first_damage = first_damage else found
       continue
     }
 
-    for stored in rows.chunks(definition.row_size()) {
-      row = Row.decode(stored, definition.columns)
+    for stored in contents.rows() {
+      row = Row.decode(stored, columns)
       if filter.matches(row) {
         tally.rows += 1
         visit(row)

@@ -3,6 +3,7 @@
 import ./block_map { BlockId }
 import ./catalog { Catalog }
 import ./combinations { regrouped }
+import ./pages { Contents }
 import ./store { Writer }
 
 pub type StepSize = Int where it >= 1
@@ -10,8 +11,12 @@ pub type StepSize = Int where it >= 1
 // Takes steps until the regrouping is done, or `max_steps` have been taken, and returns how many.
 // Other commands get their turn between steps.
 pub fn carry_on(edit writer: Writer, step_size: StepSize, max_steps: Size?) -> Size {
+  proved require writer.is_idle()
+
   var queue = List<BlockId>(), steps: Size = 0
   loop {
+    invariant writer.is_idle()
+
     if queue.is_empty() { queue = blocks_to_move(writer.store.catalog) }
     if queue.is_empty() {
       writer.finish_regrouping()
@@ -40,14 +45,46 @@ pub fn blocks_to_move(catalog: Catalog) -> List<BlockId> {
 }
 
 fn take_step(edit writer: Writer, ids: [BlockId]) {
-  // All are released before any row is added, so that no row goes to a block that's being emptied.
-  contents = ids.map(id => writer.store.read_block(id))
-  for id in ids { _ = writer.release(id) }
+  proved require writer.is_idle()
+  claim if succeeds { writer.is_idle() }
 
-  row_size = writer.store.catalog.definition.row_size()
-  for rows in contents {
-    for stored in rows.chunks(row_size) { writer.add_row(stored) }
+  // All are released before any row is added, so that no row goes to a block that's being emptied.
+  blocks = ids.map(id => writer.store.read_block(id))
+  for done, contents in blocks {
+    invariant writer.dropped.is_empty()
+    invariant every row: List<u8> {
+      writer.copies_added(row) == 0 and writer.taken.count_of(row) == copies_in(blocks[..done], row)
+    }
+
+    writer.take_block(contents)
+  }
+
+  for done, contents in blocks {
+    invariant every row: List<u8> { writer.copies_added(row) == copies_in(blocks[..done], row) }
+
+    add_again(edit writer, contents)
   }
 
   writer.commit_step()
+}
+
+spec fn copies_in(blocks: [Contents], row: [u8]) -> Int {
+  blocks.sum(contents => contents.row_list().count_of(row))
+}
+
+fn add_again(edit writer: Writer, contents: Contents) {
+  claim if succeeds {
+    every row: List<u8> {
+      writer.copies_added(row) == (old writer).copies_added(row) + contents.row_list().count_of(row)
+    }
+  }
+
+  for stored in contents.rows() {
+    invariant every row: List<u8> {
+      writer.copies_added(row) + _rest.remaining().count_of(row)
+        == (old writer).copies_added(row) + contents.row_list().count_of(row)
+    }
+
+    writer.add_row(stored)
+  }
 }

@@ -12,7 +12,7 @@ import ./definition { Definition, Grouping }
 import ./frames
 import ./free_blocks { FreeBlocks }
 import ./packing { rows_in, rows_join }
-import ./pages { Pages }
+import ./pages { Contents, Pages }
 import ./problems { Unconfirmed, refusal }
 
 // The last two fields are for proofs. `saved` has the blocks of the catalog as it was last read or
@@ -66,16 +66,14 @@ fn Store.load(folder: Path, take file: io.File) -> Store {
   }
 }
 
-// Returns the stored rows of a block that's in use, end to end.
-pub fn Store.read_block(self, id: BlockId) -> List<u8> {
+// Reads a block that's in use.
+pub fn Store.read_block(self, id: BlockId) -> Contents {
   @pages.read(@file, id, @catalog.map.blocks[id])
 }
 
 pub fn Store.each_row_in<E>(self, id: BlockId, visit: fn(Row) fails E) {
-  rows = @read_block(id)
-  for stored in rows.chunks(@catalog.definition.row_size()) {
-    visit(Row.decode(stored, @catalog.definition.columns))
-  }
+  contents = @read_block(id)
+  for stored in contents.rows() { visit(Row.decode(stored, @catalog.definition.columns)) }
 }
 
 fn require_table(folder: Path) {

@@ -24,7 +24,8 @@ fn saved_rows() -> List<List<u8>> {
   store = Store.open_to_read("t")
   var rows = List<List<u8>>()
   for id in store.catalog.map.ids() {
-    for row in store.read_block(id).chunks(16) { rows.push(row) }
+    contents = store.read_block(id)
+    for row in contents.rows() { rows.push(row) }
   }
 
   rows.sorted()
@@ -40,7 +41,7 @@ test "a change that would lose or repeat a row isn't saved" {
   is_step = each(true, false)
   expect tasks.isolated(() => {
     var writer = Writer.open("t")
-    _ = writer.release(0)
+    _ = writer.drop_block(0)
     for _ in 0..copies { writer.add_row(rows[0]) }
     if is_step { writer.commit_step() } else { writer.commit(rows_gained: 0) }
   }) fails tasks.StopReport { .. }

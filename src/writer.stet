@@ -7,6 +7,8 @@ part of store
 const batch_size = 32 << 20
 
 // Has the table to itself until it's dropped. After a failure, it's only fit to be dropped.
+// The last two fields are for proofs. Since the last commit, the rows in `taken` were read from
+// blocks that were then released, and the blocks in `dropped` were released unread.
 pub type Writer {
   pub readonly store: Store,
   free: FreeBlocks,
@@ -14,6 +16,8 @@ pub type Writer {
   changed: Set<BlockId> = Set(),
   waiting: Map<Combination, List<u8>> = Map(),
   waiting_size: Size = 0,
+  pub readonly taken: ProofOnly<List<List<u8>>> = proof_only([]),
+  pub readonly dropped: ProofOnly<List<Block>> = proof_only([]),
 }
   // A block that's free, or will be once the change is saved, isn't in use.
   claim every id, _ in @store.catalog.map.blocks { not @free.has(id) and not @free.holds_back(id) }
@@ -27,6 +31,11 @@ pub type Writer {
 // How many times the change has put this row in the table, whether it's written or still waiting.
 pub spec fn Writer.copies_added(self, row: [u8]) -> Int {
   @store.written.count_of(row) + copies_in(@waiting.entry_list(), @store.row_size(), row)
+}
+
+// Says that no rows have been added or removed since the last commit.
+pub spec fn Writer.is_idle(self) -> Bool {
+  @taken.is_empty() and @dropped.is_empty() and @store.written.is_empty() and @waiting.is_empty()
 }
 
 // Says that the store has written each row that was added, just once, and no other.
@@ -51,6 +60,8 @@ spec fn Store.differs_only_in(self, changed: Set<BlockId>) -> Bool {
 }
 
 pub fn Writer.open(folder: Path) -> Writer {
+  claim if succeeds { result.is_idle() }
+
   require_table(folder)
   file = io.open_to_write("{folder}/pages", create: false)
   take_turn(folder, file, shared: false)
@@ -138,7 +149,23 @@ pub fn Writer.add_row(edit self, stored: [u8]) {
 }
 
 // Takes a block that's in use out of the table, along with its rows.
-pub fn Writer.release(edit self, id: BlockId) -> Block {
+pub fn Writer.drop_block(edit self, id: BlockId) -> Block {
+  block = @release(id)
+  @dropped = proof_only(@dropped + [block])
+  block
+}
+
+// Takes a block that has been read out of the table. The caller adds again the rows that it keeps.
+pub fn Writer.take_block(edit self, contents: Contents) {
+  block = @release(contents.id)
+  if block.rows != contents.row_count() {
+    panic("a block gains no rows between being read and taken")
+  }
+
+  @taken = proof_only(@taken + contents.row_list())
+}
+
+fn Writer.release(edit self, id: BlockId) -> Block {
   block = @store.catalog.map.remove(id) else panic("only a block that's in use is released")
   @free.release(id)
   @changed.add(id)
@@ -205,12 +232,11 @@ pub fn Writer.commit(edit self, rows_gained: Int) {
     Writer.sync_rows returned _ and (old self).is_all_written(saving)
   }
 
-  claim if succeeds { @store.is_saved() }
+  claim if succeeds { @store.is_saved() and @is_idle() }
 
   @sync_rows(rows_gained)
   @store.save_checkpoint() catch e { fail Unconfirmed { cause: e } }
-  @changed.clear()
-  @saved_row_count = @store.catalog.map.row_count
+  @start_next_change()
 
   // The change is saved, so this mustn't make it look as if it failed.
   @store.trim() catch e { Log.line("couldn't give back the free blocks' room: {e}") }
@@ -219,16 +245,28 @@ pub fn Writer.commit(edit self, rows_gained: Int) {
 
 // Makes a small change that only moves rows durable, by adding it to the journal.
 pub fn Writer.commit_step(edit self) {
+  // Each row of the blocks that are given up has been added again, just once, and no other row has.
+  proved require @dropped.is_empty()
+  proved require every row: List<u8> { @copies_added(row) == @taken.count_of(row) }
   claim before Store.save_step(saving, _) {
     Writer.sync_rows returned _ and (old self).is_all_written(saving)
   }
 
-  claim if succeeds { @store.is_saved() }
+  claim if succeeds { @store.is_saved() and @is_idle() }
 
   @sync_rows(rows_gained: 0)
   @store.save_step(@changed)
-  @changed.clear()
+  @start_next_change()
   @free.reuse_released()
+}
+
+fn Writer.start_next_change(edit self) {
+  proved require @store.is_saved()
+
+  @changed.clear()
+  @saved_row_count = @store.catalog.map.row_count
+  @taken = proof_only([])
+  @dropped = proof_only([])
 }
 
 // The rows are counted while the saved catalog still has the old blocks, so a slip loses none.
@@ -262,6 +300,7 @@ pub type Meanwhile = unchanged | changed
 // Lets a command that's waiting have its turn, and says whether it changed the table.
 pub fn Writer.give_way(edit self) -> Meanwhile {
   require @changed.is_empty() and @waiting.is_empty()
+  claim if succeeds and (old self).is_idle() { @is_idle() }
 
   @store.file.unlock()
   take_turn(@store.folder, @store.file, shared: false)
