@@ -1,20 +1,43 @@
 // Deletes the rows that match a filter.
 import ./block_map { BlockId }
-import ./columns { Row }
+import ./columns { Column, Row }
 import ./filters { Filter }
+import ./pages { Contents }
 import ./store { Writer }
 
 pub data Deletion { rows: Size = 0, blocks_dropped: Size = 0, blocks_read: Size = 0 }
 
+fn is_match(stored: [u8], filter: Filter, columns: [Column]) -> Bool {
+  filter.matches(Row.decode(stored, columns))
+}
+
+spec fn is_named(stored: List<u8>, filter: Filter, columns: List<Column>) -> Bool {
+  is_match(stored, filter, columns) returns _ and is_match(stored, filter, columns)
+}
+
+// Says that the writer has removed only rows that match, and has put none of those back.
+spec fn keeps_the_others(writer: Writer, filter: Filter) -> Bool {
+  columns = writer.store.catalog.definition.columns
+  (every block in writer.dropped { filter.covers(block.combination) }) and every row: List<u8> {
+    writer.copies_added(row)
+      == if is_named(row, filter, columns) { 0 } else { writer.taken.count_of(row) }
+  }
+}
+
 // A block that the filter covers, such as one of a day that's dropped, is released unread.
 pub fn delete(edit writer: Writer, filter: Filter) -> Deletion {
+  proved require writer.is_idle()
+  claim before Writer.commit(saving, _) { keeps_the_others(saving, filter) }
+
   var deletion = Deletion {}
   for id in writer.store.catalog.map.find(filter) {
+    invariant keeps_the_others(writer, filter)
+
     if filter.covers(writer.store.catalog.map.blocks[id].combination) {
       deletion.rows += writer.drop_block(id).rows
       deletion.blocks_dropped += 1
     } else {
-      deletion.rows += delete_within(edit writer, id, filter)
+      deletion.rows += delete_within(edit writer, writer.store.read_block(id), filter)
       deletion.blocks_read += 1
     }
   }
@@ -25,16 +48,53 @@ pub fn delete(edit writer: Writer, filter: Filter) -> Deletion {
 
 // If any row matches, this releases the block and adds its other rows again. That leaves the saved
 // block whole until the commit, and packs the rows that are kept. Returns how many matched.
-fn delete_within(edit writer: Writer, id: BlockId, filter: Filter) -> Size {
-  contents = writer.store.read_block(id)
-  definition = writer.store.catalog.definition
-  kept =
-    contents.rows().filter(stored => not filter.matches(Row.decode(stored, definition.columns)))
-  matched = writer.store.catalog.map.blocks[id].rows - kept.size
-  if matched > 0 {
-    writer.take_block(contents)
-    for stored in kept { writer.add_row(stored) }
+fn delete_within(edit writer: Writer, contents: Contents, filter: Filter) -> Size {
+  proved require keeps_the_others(writer, filter)
+  claim if succeeds { keeps_the_others(writer, filter) }
+
+  // A block is only left alone if none of its rows match.
+  claim if succeeds {
+    result == contents.row_list()
+      .count(row => is_named(row, filter, old writer.store.catalog.definition.columns))
+  }
+
+  claim if succeeds and result > 0 {
+    identical(writer.taken, old writer.taken + contents.row_list())
+  }
+
+  kept = unmatched_rows(contents, filter, writer.store.catalog.definition.columns)
+  matched = contents.row_count() - kept.size
+  if matched == 0 { return 0 }
+
+  spec before = writer
+  spec columns = before.store.catalog.definition.columns
+  prove every row: List<u8> {
+    kept.count_of(row)
+      == if is_named(row, filter, columns) { 0 } else { contents.row_list().count_of(row) }
+  }
+
+  writer.take_block(contents)
+  for done, stored in kept {
+    invariant every row: List<u8> {
+      writer.copies_added(row) == before.copies_added(row) + kept[..done].count_of(row)
+    }
+
+    writer.add_row(stored)
+  }
+
+  prove identical(writer.store.catalog.definition.columns, columns)
+    and identical(writer.dropped, before.dropped)
+  prove identical(writer.taken, before.taken + contents.row_list())
+  prove every row: List<u8> {
+    writer.copies_added(row) == before.copies_added(row) + kept.count_of(row)
   }
 
   matched
+}
+
+fn unmatched_rows(contents: Contents, filter: Filter, columns: List<Column>) -> List<[u8]> {
+  from contents
+  claim identical(result, contents.row_list().filter(row => not is_named(row, filter, columns)))
+
+  contents.rows().filter(stored => not is_match(stored, filter, columns))
 }

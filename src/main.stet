@@ -19,6 +19,10 @@ import ./store { Store, Writer }
 claim never uses io.File.write_at except [Store.append, Store.save_step]
 claim never uses io.File.resize except [Store.trim]
 
+// Nothing else takes rows out of the table.
+claim never uses Writer.drop_block except [deletion.delete]
+claim never uses Writer.take_block except [deletion.delete, regrouping.take_step]
+
 // Keeps a table whose rows are stored in blocks, by their combination of chosen attributes.
 data Options { folder: cli.File, command: Command }
 

@@ -157,6 +157,9 @@ pub fn Writer.drop_block(edit self, id: BlockId) -> Block {
 
 // Takes a block that has been read out of the table. The caller adds again the rows that it keeps.
 pub fn Writer.take_block(edit self, contents: Contents) {
+  claim identical(@taken, old @taken + contents.row_list())
+  claim every row: List<u8> { @copies_added(row) == (old self).copies_added(row) }
+
   block = @release(contents.id)
   if block.rows != contents.row_count() {
     panic("a block gains no rows between being read and taken")
