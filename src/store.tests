@@ -2,6 +2,9 @@
 import sim
 import system { FakeDisk }
 import tasks
+import ./deletion
+import ./filters { Filter }
+import ./regrouping
 
 with Fs, Disk, FileInfo, FileControl = FakeDisk.new()
 
@@ -47,4 +50,70 @@ test "a change that would lose or repeat a row isn't saved" {
   }) fails tasks.StopReport { .. }
 
   expect saved_rows() == rows
+}
+
+type Line = u8 where it <= 2
+type Panel = u8 where it <= 3
+type Rows = List<(Line, Panel)> where it.size <= 20
+type BatchRows = Int where 1 <= it <= 4
+
+// A command only fills a batch with 32 MiB of rows. It then writes to blocks that it has yet to
+// read.
+fn writer_with_batches_of(rows: BatchRows) -> Writer {
+  var writer = Writer.open("t")
+  writer.batch_size = rows * 16
+  writer
+}
+
+test "changes that are written in many batches keep the right rows" (
+  first: Rows,
+  second: Rows,
+  batch: BatchRows,
+  doomed: Panel,
+) {
+  create_table()
+  insert(first.map(((line, panel)) => stored_row(line, panel)))
+
+  // The second lot goes by a new grouping, as do the rows that the deletion keeps.
+  {
+    var writer = writer_with_batches_of(batch)
+    writer.start_regrouping([1])
+    for (line, panel) in second { writer.add_row(stored_row(line, panel)) }
+    writer.commit(rows_gained: second.size)
+
+    filter = Filter.parse(["panel={doomed}"], writer.store.catalog.definition)
+    expect deletion.delete(edit writer, filter).rows
+      == (first + second).count(row => row.1 == doomed)
+  }
+
+  kept =
+    (first + second).filter(row => row.1 != doomed).map(row => stored_row(row.0, row.1)).sorted()
+  expect saved_rows() == kept
+
+  {
+    var writer = writer_with_batches_of(batch)
+    _ = regrouping.carry_on(edit writer, 3, none)
+  }
+
+  expect saved_rows() == kept
+}
+
+test "a change that has written some batches and isn't committed changes nothing" (
+  rows: Rows,
+  batch: BatchRows,
+) {
+  create_table()
+  insert(rows.map(((line, panel)) => stored_row(line, panel)))
+  before = saved_rows()
+
+  {
+    var writer = writer_with_batches_of(batch)
+    for id in writer.store.catalog.map.ids() {
+      contents = writer.store.read_block(id)
+      writer.take_block(contents)
+      for _ in 0..2 { writer.add_row(stored_row(0, 9)) }
+    }
+  }
+
+  expect saved_rows() == before
 }

@@ -4,7 +4,7 @@
 part of store
 
 // Rows wait in memory until they take this many bytes, so that a block is written in few pieces.
-const batch_size = 32 << 20
+const usual_batch_size = 32 << 20
 
 // Has the table to itself until it's dropped. After a failure, it's only fit to be dropped.
 // The last two fields are for proofs. Since the last commit, the rows in `taken` were read from
@@ -12,6 +12,7 @@ const batch_size = 32 << 20
 pub type Writer {
   pub readonly store: Store,
   free: FreeBlocks,
+  batch_size: Size = usual_batch_size,
   saved_row_count: Size,
   changed: Set<BlockId> = Set(),
   waiting: Map<Combination, List<u8>> = Map(),
@@ -145,7 +146,7 @@ pub fn Writer.add_row(edit self, stored: [u8]) {
   prove identical(rows_in(stored, stored.size), [stored])
   run.extend(stored)
   @waiting_size += stored.size
-  if @waiting_size >= batch_size { @write_waiting() }
+  if @waiting_size >= @batch_size { @write_waiting() }
 }
 
 // Takes a block that's in use out of the table, along with its rows.
