@@ -1,6 +1,6 @@
 // Works out the waste of each offered grouping, and recommends one.
 import ./census { Census }
-import ./definition { Definition, Grouping, Percent }
+import ./definition { Attribute, Definition, Grouping, Percent }
 import ./problems { Refusal, refusal }
 import ./store { Store }
 import ./waste { Room }
@@ -11,26 +11,67 @@ pub data Forecast { grouping: Grouping, combinations: Size, blocks: Size, room: 
 
 // Returns a forecast for each offered grouping.
 pub fn forecasts(store: Store) -> List<Forecast> {
+  claim if succeeds {
+    every grouping: Grouping {
+      result.any(forecast => forecast.grouping == grouping)
+        == is_mix_of(store.catalog.definition.attributes, grouping)
+    }
+  }
+
+  // Each forecast counts as many rows as the table has.
+  claim if succeeds {
+    every forecast in result { forecast.room.rows == store.catalog.map.row_count }
+  }
+
   census = Census.of(store)
   definition = store.catalog.definition
+  offered_groupings(definition).map(grouping => forecast_for(grouping, census, definition))
+}
+
+fn forecast_for(grouping: Grouping, census: Census, definition: Definition) -> Forecast {
+  claim result.grouping == grouping and result.room.rows == census.row_count()
+
   per_block = definition.rows_per_block()
-  offered_groupings(definition).map(grouping => {
-    sizes = census.group_sizes(definition, grouping)
-    blocks = sizes.sum(rows => rows.ceil_div(per_block))
-    room = Room { slots: blocks * per_block, rows: sizes.sum() }
-    Forecast { grouping, combinations: sizes.size, blocks, room }
-  })
+  sizes = census.group_sizes(definition, grouping)
+  blocks = sizes.sum(rows => rows.ceil_div(per_block))
+  room = Room { slots: blocks * per_block, rows: sizes.sum() }
+  Forecast { grouping, combinations: sizes.size, blocks, room }
+}
+
+// Says that the grouping chooses one of each attribute's grains.
+spec fn is_mix_of(attributes: [Attribute], grouping: [Size]) -> Bool {
+  grouping.size == attributes.size
+    and every at, attribute in attributes { grouping[at] < attribute.grains.size }
 }
 
 // Returns every mix of the attributes' grains. Those that keep earlier attributes finer come first.
 fn offered_groupings(definition: Definition) -> List<Grouping> {
+  claim every grouping: Grouping {
+    result.has(grouping) == is_mix_of(definition.attributes, grouping)
+  }
+
   var groupings: List<Grouping> = [[]]
-  for attribute in definition.attributes {
-    groupings =
-      groupings.flat_map(start => List.filled_by(attribute.grains.size, at => start + [Size(at)]))
+  for done, attribute in definition.attributes {
+    invariant every grouping: Grouping {
+      groupings.has(grouping) == is_mix_of(definition.attributes[..done], grouping)
+    }
+
+    groupings = with_each_choice(groupings, attribute.grains.size)
   }
 
   groupings
+}
+
+// Follows each of the starts with each number below `choices`.
+fn with_each_choice(starts: [Grouping], choices: Size) -> List<Grouping> {
+  claim every grouping: Grouping {
+    result.has(grouping)
+      == (grouping.last() is some(last)
+        and last < choices
+        and starts.has(grouping[..grouping.size - 1]))
+  }
+
+  starts.flat_map(start => List.filled_by(choices, at => start + [Size(at)]))
 }
 
 // How many places down the attributes' lists of grains the grouping is, in all.

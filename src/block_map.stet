@@ -174,7 +174,15 @@ fn BlockMap.narrow(self, edit found: Set<BlockId>, condition: Condition) {
   }
 }
 
-pub fn BlockMap.ids(self) -> List<BlockId> { @blocks.keys().sorted() }
+pub spec fn BlockMap.rows_in(self, ids: [BlockId]) -> Int {
+  ids.sum(id => @blocks.get(id)?.rows else 0)
+}
+
+pub fn BlockMap.ids(self) -> List<BlockId> {
+  claim is_permutation(result, @blocks.keys()) and @rows_in(result) == @row_count
+
+  @blocks.keys().sorted()
+}
 
 // How many blocks the file needs room for, which is one more than the highest in use.
 pub fn BlockMap.extent(self) -> Size {
