@@ -34,6 +34,11 @@ data Step { released: List<BlockId>, written: Map<BlockId, Block> }
 
 Step is Bytes { is_saved = true }
 
+// What a block holds after the step, given what it held before.
+spec fn Step.outcome(self, id: BlockId, before: Block?) -> Block? {
+  if @written.has(id) or @released.has(id) { @written.get(id) } else { before }
+}
+
 pub fn Catalog.new(take definition: Definition) -> Catalog {
   columns = definition.attributes.map(attribute => attribute.column)
   map = BlockMap(columns, definition.rows_per_block())
@@ -57,17 +62,29 @@ pub fn Catalog.next_checkpoint(edit self) -> List<u8> {
 
 // Returns the bytes to add to the file for a step that has changed these blocks.
 pub fn Catalog.next_step(edit self, changed: Set<BlockId>) -> List<u8> {
-  var step = Step { released: [], written: Map() }
-  for id in changed {
-    if @map.blocks.get(id) is some(block) {
-      step.written[id] = block
-    } else {
-      step.released.push(id)
-    }
+  @has_journal = true
+  @next_frame(bytes.encode(Step.of(changed, @map.blocks)))
+}
+
+fn Step.of(changed: Set<BlockId>, blocks: Map<BlockId, Block>) -> Step {
+  // Whatever a changed block held before, the step brings it up to date. It leaves the others
+  // alone.
+  claim every id: BlockId, before: Block? {
+    result.outcome(id, before) == if changed.has(id) { blocks.get(id) } else { before }
   }
 
-  @has_journal = true
-  @next_frame(bytes.encode(step))
+  var step = Step { released: [], written: Map() }
+  for id in changed {
+    invariant every other: BlockId {
+      is_done = changed.has(other) and not _rest.has(other)
+      step.released.has(other) == (is_done and not blocks.has(other))
+        and step.written.get(other) == if is_done { blocks.get(other) } else { none }
+    }
+
+    if blocks.get(id) is some(block) { step.written[id] = block } else { step.released.push(id) }
+  }
+
+  step
 }
 
 fn Catalog.next_frame(edit self, body: [u8]) -> List<u8> {
@@ -118,11 +135,32 @@ fn Catalog.step_at(self, file: [u8], position: Size) -> Frame? {
 fn unreadable() -> Damage { damage("the catalog isn't one that this version can read") }
 
 fn Catalog.replay(edit self, step: Step) {
-  for id in step.released + step.written.keys() { _ = @map.remove(id) }
+  claim if succeeds {
+    every id: BlockId {
+      @map.blocks.get(id) == step.outcome(id, (old @map).blocks.get(id))
+    }
+  }
+
+  changed = step.released + step.written.keys()
+  for done, id in changed {
+    invariant every other: BlockId {
+      @map.blocks.get(other)
+        == if changed[..done].has(other) { none } else { (old @map).blocks.get(other) }
+    }
+
+    _ = @map.remove(id)
+  }
+
   @restore(step.written)
 }
 
 fn Catalog.restore(edit self, blocks: Map<BlockId, Block>) {
+  claim if succeeds {
+    every id: BlockId {
+      @map.blocks.get(id) == (blocks.get(id) else (old @map).blocks.get(id))
+    }
+  }
+
   for id, block in blocks {
     if not @map.can_add(id, block) {
       fail damage("the catalog's entry for block {id} is impossible")

@@ -2,7 +2,7 @@
 // step both releases some blocks and adds their rows to others, so each row is always in just one.
 import ./block_map { BlockId }
 import ./catalog { Catalog }
-import ./combinations { regrouped }
+import ./combinations { Combination, regrouped }
 import ./pages { Contents }
 import ./store { Writer }
 
@@ -12,6 +12,9 @@ pub type StepSize = Int where it >= 1
 // Other commands get their turn between steps.
 pub fn carry_on(edit writer: Writer, step_size: StepSize, max_steps: Size?) -> Size {
   proved require writer.is_idle()
+
+  // It's only called done once every block has the new grouping's buckets.
+  claim before Writer.finish_regrouping(finishing) { is_all_regrouped(finishing.store.catalog) }
 
   var queue = List<BlockId>(), steps: Size = 0
   loop {
@@ -30,14 +33,21 @@ pub fn carry_on(edit writer: Writer, step_size: StepSize, max_steps: Size?) -> S
   }
 }
 
+fn is_regrouped(combination: Combination, catalog: Catalog) -> Bool {
+  combination == regrouped(combination, catalog.definition, catalog.grouping)
+}
+
+spec fn is_all_regrouped(catalog: Catalog) -> Bool {
+  every _, block in catalog.map.blocks { is_regrouped(block.combination, catalog) }
+}
+
 // Returns the blocks of other groupings. Once there are none, it returns those that lie beyond the
 // room that the table needs, since moving them into the holes lets the file shrink.
 pub fn blocks_to_move(catalog: Catalog) -> List<BlockId> {
+  claim if result.is_empty() { is_all_regrouped(catalog) }
+
   ids = catalog.map.ids()
-  misplaced = ids.filter(id => {
-    combination = catalog.map.blocks[id].combination
-    combination != regrouped(combination, catalog.definition, catalog.grouping)
-  })
+  misplaced = ids.filter(id => not is_regrouped(catalog.map.blocks[id].combination, catalog))
 
   // The queue is taken from its end, and emptying the lowest blocks first leaves the fewest to
   // move.
