@@ -52,6 +52,7 @@ fn offered_groupings(definition: Definition) -> List<Grouping> {
 
   var groupings: List<Grouping> = [[]]
   for done, attribute in definition.attributes {
+    // So far, the groupings are the mixes of the earlier attributes.
     invariant every grouping: Grouping {
       groupings.has(grouping) == is_mix_of(definition.attributes[..done], grouping)
     }

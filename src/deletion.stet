@@ -74,17 +74,8 @@ fn delete_within(edit writer: Writer, contents: Contents, filter: Filter) -> Siz
   }
 
   writer.take_block(contents)
-  for done, stored in kept {
-    invariant every row: List<u8> {
-      writer.copies_added(row) == before.copies_added(row) + kept[..done].count_of(row)
-    }
+  for stored in kept { writer.add_row(stored) }
 
-    writer.add_row(stored)
-  }
-
-  prove identical(writer.store.catalog.definition.columns, columns)
-    and identical(writer.dropped, before.dropped)
-  prove identical(writer.taken, before.taken + contents.row_list())
   prove every row: List<u8> {
     writer.copies_added(row) == before.copies_added(row) + kept.count_of(row)
   }

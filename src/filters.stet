@@ -96,7 +96,6 @@ fn Condition.covers(self, span: Span) -> Bool {
     }
   }
 
-  prove if next <= high { span.has(:number(next)) and not @accepts(:number(next)) }
   next > high
 }
 

@@ -26,10 +26,5 @@ pub proof fn rows_join(first: [u8], second: [u8], row_size: Int) {
     rows_in(first, row_size) + rows_in(second, row_size),
   )
 
-  if first.size > 0 {
-    prove first.size >= row_size and (first.size - row_size) % row_size == 0
-    prove (first + second)[row_size..] == first[row_size..] + second
-    prove (first + second)[..row_size] == first[..row_size]
-    rows_join(first[row_size..], second, row_size)
-  }
+  if first.size > 0 { rows_join(first[row_size..], second, row_size) }
 }

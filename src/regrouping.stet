@@ -18,8 +18,6 @@ pub fn carry_on(edit writer: Writer, step_size: StepSize, max_steps: Size?) -> S
 
   var queue = List<BlockId>(), steps: Size = 0
   loop {
-    invariant writer.is_idle()
-
     if queue.is_empty() { queue = blocks_to_move(writer.store.catalog) }
     if queue.is_empty() {
       writer.finish_regrouping()
@@ -61,7 +59,6 @@ fn take_step(edit writer: Writer, ids: [BlockId]) {
   // All are released before any row is added, so that no row goes to a block that's being emptied.
   blocks = ids.map(id => writer.store.read_block(id))
   for done, contents in blocks {
-    invariant writer.dropped.is_empty()
     invariant every row: List<u8> {
       writer.copies_added(row) == 0 and writer.taken.count_of(row) == copies_in(blocks[..done], row)
     }
