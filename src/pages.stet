@@ -86,6 +86,11 @@ pub fn Pages.append(self, file: io.File, id: BlockId, edit block: Block, rows: [
   require rows.size % @row_size == 0
   require rows.chunks(@row_size).all(row => belongs(Row.decode(row, @columns), block.combination))
   claim block.combination == old block.combination and block.rows >= old block.rows
+  claim if succeeds {
+    io.File.write_at returned _
+      and block.rows == old block.rows + rows_in(rows, @row_size).size
+      and block.checksum == crc.crc32c(old block.checksum, rows)
+  }
 
   // It writes only to this block, and only after the rows that it had.
   claim before io.File.write_at(_, at, bytes) {
@@ -95,6 +100,7 @@ pub fn Pages.append(self, file: io.File, id: BlockId, edit block: Block, rows: [
 
   start = @slot_offset(block.rows)
   var out = List<u8>()
+  proof chunks_are_rows(rows, @row_size)
   for row in rows.chunks(@row_size) {
     out.grow_to(@slot_offset(block.rows) - start, 0)
     out.extend(row)

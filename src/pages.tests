@@ -1,6 +1,9 @@
 import crc
 import io
+import sim
 import system { FakeDisk }
+import tasks
+import ./combinations { Bucket }
 import ./problems { Damage }
 
 with Fs, Disk, FileInfo, FileControl = FakeDisk.new()
@@ -24,4 +27,20 @@ test "a block that's changed or cut short is reported" {
   expect small_pages().read(file, 0, block) fails Damage { message: "block 0 is cut short" }
   file.write_at(3, "a")
   expect small_pages().read(file, 0, block) fails Damage { message: "block 0 fails its checksum" }
+}
+
+test "a row isn't written to another combination's block, or to a full one" {
+  sim.allow_panics(1)
+  (day, rows) = each((7, 0), (0, 4))
+  expect tasks.isolated(() => {
+    var block = Block {
+      combination: [Bucket { column: 0, span: :range(day, day) }],
+      rows,
+      checksum: 0,
+    }
+
+    small_pages().append(io.open_to_write("pages"), 0, edit block, [0, 0, 0, 0])
+  }) fails tasks.StopReport { .. }
+
+  expect io.read("pages").is_empty()
 }

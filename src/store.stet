@@ -2,6 +2,7 @@
 // them. Queries share a lock on `pages`, and a change has it alone.
 part writer
 
+import crc
 import io
 import system
 import ./block_map { Block, BlockId }

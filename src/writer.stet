@@ -125,6 +125,13 @@ fn Store.append(edit self, id: BlockId, take block: Block, rows: [u8]) {
   // Nothing is written over a row that's in use, or that a crash would bring back.
   proved require not @catalog.map.blocks.has(id) and @spares_saved_rows(id, block)
 
+  // The rows that proofs take as written are those that the catalog now has in the block.
+  claim if succeeds {
+    @catalog.map.blocks.get(id) is some(grown)
+      and grown.rows == old block.rows + @written.size - old @written.size
+      and grown.checksum == crc.crc32c(old block.checksum, rows)
+  }
+
   @pages.append(@file, id, edit block, rows)
   @written = proof_only(@written + rows_in(rows, @row_size()))
   @catalog.map.add(id, block)
