@@ -50,3 +50,19 @@ test "an earlier generation's steps aren't replayed" {
   checkpoint = catalog.next_checkpoint()
   expect Catalog.recover(checkpoint + file[checkpoint.size..]).map == states[0].map
 }
+
+test "a record that passes its checksum but makes no sense is reported" {
+  History { file, states } = history()
+  var catalog = copy states[2]
+  second_unfilled = Step { released: [], written: Map.of_pairs([(BlockId(2), line_block(2, 1))]) }
+  (body, message) = each(
+    (bytes.encode(second_unfilled), "the catalog's entry for block 2 is impossible"),
+    (List.filled(3, u8(255)), "the catalog isn't one that this version can read"),
+  )
+  expect Catalog.recover(file + catalog.next_frame(body)) fails Damage { message: found }
+    and found == message
+}
+
+expect Catalog.recover(Frame { generation: 1, body: [255] }.encode(0)) fails Damage {
+  message: "the catalog isn't one that this version can read",
+}

@@ -93,3 +93,13 @@ test "whichever byte is changed, a query prints just the rows of the sound block
     }
   })
 }
+
+test "a query goes on past several damaged blocks, and reports the first" with scenarios {
+  with_sample_table(() => {
+    for id in [2, 5] { flip_bit("t/pages", id * 90) }
+    expect run_command("t query day=..2027-01-06") == CommandResult {
+      ..failure(4, "the table is damaged: block 2 fails its checksum"),
+      stdout: header + "1,2027-01-04,dent\n".repeat(5) + "1,2027-01-06,dent\n2,2027-01-05,chip\n",
+    }
+  })
+}
