@@ -12,6 +12,9 @@
 - **How is a day dropped once the blocks hold weeks?** The day no longer has blocks of its own, so
   that week's blocks are read, and the other days' rows are kept. A whole week is still dropped
   unread.
+- **What happens to a row whose combination has a damaged block?** If the row would go into that
+  block, the whole command fails, and it can be repeated once the block is dropped. If that block is
+  full, it isn't read, and the row goes to a sound one.
 
 ## Rules that must always hold
 1. Every row in a block belongs to that block's combination.
@@ -40,6 +43,7 @@
   being read. A regrouping lets a waiting command in after each step.
 - Rows that are inserted during a regrouping go straight to the new grouping.
 - An insert reads a file as it goes, but holds all of a pipe's input in memory first.
+- A block is never freed or counted unread if a term names a column that isn't an attribute.
 - A deletion from inside blocks, and a regrouping, need disk room for a copy of the rows that they
   move in one commit.
 - Freed blocks are claimed again, lowest first, and those at the end of the file go back to the file

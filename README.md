@@ -69,30 +69,57 @@ slice or a dropped day 0.1 s, the advice 0.3 s, and the regrouping 6 s.
 
 ## What's proved, and what isn't
 
-Proved:
+Proved, of blocks and indexes:
 - Each index lists every block under that block's own bucket, and lists nothing else. This holds for
-  any set of blocks that's in memory, so also after recovery. That recovery finds the right blocks
-  is only tested.
+  any set of blocks that's in memory, so also after recovery.
 - No block in use is empty, and at most one of a combination's blocks isn't full.
 - The combination that's worked out for a row has a bucket for each attribute, and the row is in
   each of them. No two weeks overlap, and nor do two buckets of one width. For months, quarters and
   years that's only tested.
 - The indexes give a query just the blocks whose buckets overlap its terms, and each of them once.
-  As long as rows belong to their blocks, a skipped block has no matching row, and one that's counted
-  or dropped unread has only matching rows. Reading the terms and the rows is only tested.
-- Among the forecasts, the recommendation meets the limit, and none that meets it is finer by the
-  measure in NOTES.md. So no attribute is coarsened needlessly. Nothing is recommended only if
-  nothing meets the limit. The forecasts themselves, and how ties are broken, are only tested.
+  As long as rows belong to their blocks, a skipped block has no matching row, and one that's
+  counted or dropped unread has only matching rows. Reading the terms and the rows is only tested.
+- A block counts as covered just when each named column is an attribute, and its terms, alone or
+  together, name every value of the block's bucket. That it then goes unread is only tested.
+
+Proved, of changes:
+- A regrouping's step adds again each row of the blocks that it gives up, just once, and no other
+  row.
+- A deletion drops unread only the blocks that are covered. If a block that it searches has a
+  matching row, it adds again each of the other rows, just once, and none that matches. That it
+  searches all the blocks that it should, and the count that it prints, are only tested.
+- Before a change is saved, each row that it added goes to just one block, and into that block's
+  count and checksum. Laying the bytes out in pages and reading them back is only tested.
+- A block that's handed out as free is neither in use nor in the saved catalog. Rows are only
+  written after a block's saved ones, and shrinking the file cuts off no saved block. "Saved" means
+  as the command last read or saved it. That the locks keep other commands out meanwhile is only
+  tested.
+- A journaled step has every block that changed, and replaying it gives just those changes. Storing
+  it in the file, and finding the last whole step after a crash, are only tested.
+- A regrouping is only marked as finished once every block has the new grouping's buckets. Working
+  out those buckets, and that it does finish, are only tested.
+
+Proved, of advice:
+- Every mix of the offered grains gets a forecast, and nothing else does. Each forecast counts just
+  as many rows as the table has. How it divides them among combinations, and so its waste, is only
+  tested.
+- The recommendation meets the limit, and no forecast that meets it is finer by the measure in
+  NOTES.md. So no attribute is coarsened needlessly. Nothing is recommended only if nothing meets
+  the limit. How ties are broken is only tested.
 
 Checked at run time:
-- Every row is checked against its block's combination as it's written.
+- Every row is checked against its block's combination as it's written, and every write against the
+  end of its block.
 - The rows are counted before each change or step is saved. If it would leave more or fewer than it
-  should, the program stops, and the table stays as it was.
-- Every block and catalog record is checked against its checksum as it's read.
+  should, the program stops, and that change or step isn't saved.
+- Every block and catalog record is checked against its checksum as it's read, and so is a block
+  before rows are added to it.
 
 Only tested:
 - Queries, deletions, advice and regroupings agree with a plain list of records, on generated
-  commands that include half-finished regroupings.
+  commands that include half-finished regroupings. Its four tables have columns that aren't
+  attributes, every grain of dates, and widths that don't nest.
 - A kill, a power cut or a failing disk at each file operation loses and repeats no row.
 - Commands that run at the same time, even beside two regroupings, see each row once.
-- A dropped day's blocks aren't read.
+- A dropped day's blocks aren't read, and nor are a week's that's named day by day.
+- Whichever byte of `pages` is changed, a query prints just the rows of the sound blocks.
