@@ -71,7 +71,8 @@ slice or a dropped day 0.1 s, the advice 0.3 s, and the regrouping 6 s.
 
 Proved, of blocks and indexes:
 - Each index lists every block under that block's own bucket, and lists nothing else. This holds for
-  any set of blocks that's in memory, so also after recovery.
+  any set of blocks that's in memory, so also after recovery. That recovery finds the right blocks
+  is only tested.
 - No block in use is empty, and at most one of a combination's blocks isn't full.
 - The combination that's worked out for a row has a bucket for each attribute, and the row is in
   each of them. No two weeks overlap, and nor do two buckets of one width. For months, quarters and
