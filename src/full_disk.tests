@@ -1,7 +1,8 @@
 // Changes on a disk that has little or no room left.
-import server/scenarios { main_host, read_file_bytes, run_command, write_file }
+import server/scenarios { CommandResult, main_host, run_command, write_file }
 import ./helpers {
-  failure, header, lines_of, output, pages_size, rows_of, sample, with_sample_table,
+  contents_of, failure, header, lines_of, output, pages_size, rows_of, sample, status_of,
+  with_sample_table,
 }
 
 fn set_free_bytes(bytes: Int) {
@@ -26,11 +27,74 @@ test "a day can be dropped after a regrouping has filled the disk" with scenario
   with_sample_table(() => {
     // One step is journaled, and then another is killed once its rows have taken all the room.
     _ = output("t regroup --to day:week --step-size 1 --steps 1")
-    pages = read_file_bytes("t/pages") else panic("the file exists")
-    write_file("t/pages", pages + List.filled(1000, u8(0)))
+    write_file("t/pages", contents_of("t/pages") + List.filled(1000, u8(0)))
     set_free_bytes(0)
 
     _ = output("t delete day=2027-01-11")
     expect rows_of("t query") == lines_of(sample).filter(row => not row.contains("01-11"))
+  })
+}
+
+table Change | arguments: Str {
+  insert     | "t insert"
+  delete     | "t delete day=2027-01-05"
+  step       | "t regroup --to day:day --step-size 2 --steps 1"
+}
+
+type Steps = Int where 0 <= it <= 4
+type FreeBytes = Int where 0 <= it <= 1500
+
+// The table is on its way from months to days, which take more room.
+fn with_paused_table(steps: Steps, scene: fn()) {
+  with_sample_table(() => {
+    _ = output("t regroup --to day:month")
+    _ = output("t regroup --to day:day --step-size 1 --steps {steps}")
+    scene()
+  })
+}
+
+fn Change.run(self) -> CommandResult {
+  run_command(@arguments, input: header + rows_of_new_lines(5))
+}
+
+fn room_needed() -> Int {
+  ["blocks", "free blocks"].sum(
+    label => 90 * (status_of(label).to_int() else panic("it's a count"))
+  )
+}
+
+test "however little room there is, a change keeps none that the table doesn't need" (
+  steps: Steps,
+  change: Change,
+  free_bytes: FreeBytes,
+) with scenarios {
+  with_paused_table(steps, () => {
+    size_before = pages_size()
+    set_free_bytes(free_bytes)
+    result = change.run()
+    expect pages_size() <= max(size_before, room_needed())
+    if result.exit_code != 0 {
+      expect result.exit_code == 3 and result.stderr.ends_with("the disk is full\n")
+      expect rows_of("t query") == lines_of(sample)
+    }
+  })
+}
+
+test "the room that a killed change took is as good as free" (
+  steps: Steps,
+  change: Change,
+  room: FreeBytes,
+) with scenarios {
+  with_paused_table(steps, () => {
+    pages = contents_of("t/pages")
+    catalog = contents_of("t/catalog")
+    set_free_bytes(room)
+    with_free_room = change.run()
+
+    set_free_bytes(1_000_000)
+    write_file("t/catalog", catalog)
+    write_file("t/pages", pages + List.filled(room, u8(0)))
+    set_free_bytes(0)
+    expect change.run() == with_free_room
   })
 }

@@ -68,9 +68,9 @@ pub fn rows_of(arguments: Str) -> List<Text> {
 
 pub fn lines_of(text: Str) -> List<Text> { text.lines().map(line => "{line}").sorted() }
 
-pub fn pages_size() -> Size {
-  read_file_bytes("t/pages")?.size else panic("the file exists")
-}
+pub fn contents_of(path: Str) -> List<u8> { read_file_bytes(path) else panic("the file exists") }
+
+pub fn pages_size() -> Size { contents_of("t/pages").size }
 
 // Returns the line of the status that has this label.
 pub fn status_of(label: Str) -> Text {
@@ -80,7 +80,7 @@ pub fn status_of(label: Str) -> Text {
 }
 
 pub fn flip_bit(path: Str, at: Size) {
-  var bytes = read_file_bytes(path) else panic("the file exists")
+  var bytes = contents_of(path)
   bytes[at] ^= 1
   write_file(path, bytes)
 }
