@@ -45,7 +45,8 @@
 - An insert reads a file as it goes, but holds all of a pipe's input in memory first.
 - A block is never freed or counted unread if a term names a column that isn't an attribute.
 - A deletion from inside blocks, and a regrouping, need disk room for a copy of the rows that they
-  move in one commit.
+  move in one commit. Every change needs room for a copy of the catalog.
+- A change that fails gives back the room that it took. If it's killed, the next change does.
 - Freed blocks are claimed again, lowest first, and those at the end of the file go back to the file
   system. A regrouping ends by closing the holes, even if it's to the grouping that the table has.
 - Deleted rows aren't wiped from the file until their block is claimed again.

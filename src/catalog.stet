@@ -10,6 +10,7 @@ import ./problems { Damage, damage }
 
 // New rows go by `grouping`. Each checkpoint has the next `generation`. `end` is where the file's
 // next step goes, and `has_journal` says that anything follows the checkpoint, even a torn step.
+// `last_released` has the blocks that the journal's last step gave up.
 pub data Catalog {
   definition: Definition,
   grouping: Grouping,
@@ -18,6 +19,7 @@ pub data Catalog {
   generation: u64 = 0,
   end: Size = 0,
   has_journal: Bool = false,
+  last_released: List<BlockId> = [],
 }
 
 data Checkpoint {
@@ -45,6 +47,17 @@ pub fn Catalog.new(take definition: Definition) -> Catalog {
   Catalog { grouping: definition.finest_grouping(), definition, map }
 }
 
+// How many blocks the file of pages needs room for. The last step may read back although its sync
+// failed, so a power cut could still bring back the blocks that it released.
+pub fn Catalog.extent(self) -> Size {
+  claim every id, _ in @map.blocks { id < result }
+  claim every id in @last_released { id < result }
+
+  var extent = @map.extent()
+  for id in @last_released { extent = max(extent, id + 1) }
+  extent
+}
+
 // Returns the contents of a new catalog file.
 pub fn Catalog.next_checkpoint(edit self) -> List<u8> {
   checkpoint = Checkpoint {
@@ -57,13 +70,16 @@ pub fn Catalog.next_checkpoint(edit self) -> List<u8> {
   @generation += 1
   @end = 0
   @has_journal = false
+  @last_released = []
   @next_frame(bytes.encode(checkpoint))
 }
 
 // Returns the bytes to add to the file for a step that has changed these blocks.
 pub fn Catalog.next_step(edit self, changed: Set<BlockId>) -> List<u8> {
+  step = Step.of(changed, @map.blocks)
   @has_journal = true
-  @next_frame(bytes.encode(Step.of(changed, @map.blocks)))
+  @last_released = step.released
+  @next_frame(bytes.encode(step))
 }
 
 fn Step.of(changed: Set<BlockId>, blocks: Map<BlockId, Block>) -> Step {
@@ -111,6 +127,7 @@ pub fn Catalog.recover(file: [u8]) -> Catalog {
   while catalog.step_at(file, catalog.end) is some(frame) {
     step = bytes.try_decode<Step>(frame.body) else fail unreadable()
     catalog.replay(step)
+    catalog.last_released = step.released
     catalog.end += frame.stored_size()
   }
 

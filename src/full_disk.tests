@@ -98,3 +98,19 @@ test "the room that a killed change took is as good as free" (
     expect change.run() == with_free_room
   })
 }
+
+test "making room cuts off no block that comes back if the last step is lost" with scenarios {
+  with_sample_table(() => {
+    // The step moves the file's last block into one of two holes.
+    _ = output("t delete line=1 day=2027-01-04")
+    rows = rows_of("t query")
+    _ = output("t regroup --to day:day --step-size 1 --steps 1")
+    set_free_bytes(0)
+    expect run_command("t delete line=2") == failure(3, "t/catalog: the disk is full")
+
+    set_free_bytes(1_000_000)
+    catalog = contents_of("t/catalog")
+    write_file("t/catalog", catalog[..catalog.size - 1])
+    expect rows_of("t query") == rows
+  })
+}

@@ -81,8 +81,8 @@ fn create(folder: Path, columns: [Text], options: Create) {
   store.create(folder, Definition.parse(columns, attributes, page_size, block_pages, waste_limit))
 }
 
-fn insert(folder: Path, file: Path?) {
-  var input = csv_rows.Input.open(file), writer = Writer.open(folder)
+fn insert(folder: Path, edit input: csv_rows.Input) {
+  var writer = Writer.open(folder)
   columns = writer.store.catalog.definition.columns
   count = input.each_row(columns, stored => writer.add_row(stored))
   writer.commit(rows_gained: count)
@@ -161,15 +161,25 @@ fn check(folder: Path) {
   Console.print("ok")
 }
 
+fn change<E>(folder: Path, make_change: fn() fails E) {
+  make_change() catch failure {
+    store.give_back_room(folder)
+    fail failure
+  }
+}
+
 fn run(folder: Path, command: Command) {
   match command {
     :create(columns, options) => create(folder, columns, options)
-    :insert(file) => insert(folder, file?.path())
+    :insert(file) => {
+      var input = csv_rows.Input.open(file?.path())
+      change(folder, () => insert(folder, edit input))
+    }
     :query(terms, options) => query(folder, terms, options)
-    :delete(terms) => delete(folder, terms)
+    :delete(terms) => change(folder, () => delete(folder, terms))
     :blocks => Console.print(reports.blocks(Store.open_to_read(folder).catalog))
     :advise(options) => advise(folder, options)
-    :regroup(options) => regroup(folder, options)
+    :regroup(options) => change(folder, () => regroup(folder, options))
     :check => check(folder)
     :status => Console.print(reports.status(Store.open_to_read(folder).catalog))
   }

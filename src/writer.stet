@@ -72,15 +72,28 @@ pub fn Writer.open(folder: Path) -> Writer {
   io.sync(folder)
   var store = Store.load(folder, file)
 
+  // This comes first, since an unfinished change may have taken the room that a checkpoint needs.
+  store.trim()
+
   // Another run's last step may be torn, or may read back although its sync failed. So nothing is
   // built on its journal until that has been saved afresh.
-  if store.catalog.has_journal { store.save_checkpoint() }
-  store.trim()
+  if store.catalog.has_journal {
+    store.save_checkpoint()
+    store.trim()
+  }
+
   Writer {
     free: FreeBlocks(store.catalog.map),
     saved_row_count: store.catalog.map.row_count,
     store,
   }
+}
+
+// Call this once a change has failed and its Writer is dropped. It may have saved a catalog without
+// knowing, or lost its lock, so only a new Writer can tell which blocks to cut off.
+pub fn give_back_room(folder: Path) {
+  // The first failure is the one to report, and the next change will try this again.
+  _ = Writer.open(folder) catch _ { return }
 }
 
 fn Store.save_checkpoint(edit self) {
@@ -112,12 +125,12 @@ fn Store.mark_saved(edit self) {
 fn Store.trim(self) {
   proved require @is_saved()
 
-  // No block that the saved catalog points to is cut off.
+  // No block that the saved catalog points to is cut off, even if its last step is lost.
   claim before Pages.trim(_, _, blocks) {
-    every id, _ in @saved { id < blocks }
+    (every id, _ in @saved { id < blocks }) and every id in @catalog.last_released { id < blocks }
   }
 
-  @pages.trim(@file, @catalog.map.extent())
+  @pages.trim(@file, @catalog.extent())
 }
 
 // Writes rows after those that the block has, and puts it in use.

@@ -21,6 +21,11 @@ awk 'BEGIN {
 
 "$PROGRAM" t create line:number day:date defect:text:16 panel:number \
   --by line --by day --by defect --block-pages 4
+
+# An insert that's refused at its last row has written a batch by then, and gives that room back.
+{ cat rows.csv; echo '1,2027-02-30,dent,0'; } | "$PROGRAM" t insert 2>&1 | grep -q 'line 1000002: '
+[ ! -s t/pages ]
+
 expect "$("$PROGRAM" t insert rows.csv)" "inserted 1,000,000 rows"
 "$PROGRAM" t delete day=2027-01-01 | grep -q ': 40 blocks freed unread, 0 read$'
 awk -F, '$2 != "2027-01-01"' rows.csv > kept.csv
