@@ -2,7 +2,7 @@
 import sim
 import tasks
 import server/scenarios {
-  check_all_or_nothing, check_concurrent, power_loss, run_command, write_file,
+  check_all_or_nothing, check_concurrent, power_loss, run_command, start_command, write_file,
 }
 import ./helpers {
   create_defects, header, lines_of, output, rows_of, sample, status_of, with_sample_table,
@@ -143,5 +143,15 @@ test "a regrouping lets in a command that's waiting, and carries on from its cha
     expect rivals is some(status) and status.contains("regrouping")
     expect_rows(sample + extra)
     expect status_of("blocks") == "5"
+  })
+}
+
+test "an insert that's saved doesn't look failed when nobody reads its report" with scenarios {
+  with_sample_table(() => {
+    write_file("more.csv", header + extra)
+    process = start_command("t insert more.csv")
+    process.close_output()
+    expect process.wait_for_exit(10s) == 0
+    expect_rows(sample + extra)
   })
 }

@@ -33,6 +33,12 @@ expect "$(timeout 60 "$PROGRAM" defects insert pipe)" "inserted 11,200 rows"
 wait
 expect "$("$PROGRAM" defects query --count)" 67200
 
+# Output that can't be written.
+to_full_disk() { "$PROGRAM" defects "$@" > /dev/full; }
+expect_exit 0 to_full_disk insert incoming/rows.csv
+expect "$("$PROGRAM" defects query --count)" 95200
+expect_exit 3 to_full_disk status
+
 expect_exit 1 "$PROGRAM" missing status
 expect_exit 2 "$PROGRAM" defects frobnicate
 expect_exit 3 "$PROGRAM" defects insert missing.csv
