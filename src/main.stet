@@ -169,6 +169,9 @@ fn change<E>(folder: Path, make_change: fn() fails E) {
 }
 
 fn run(folder: Path, command: Command) {
+  // A print that's lost would choose the exit code, even after a change was saved.
+  claim never uses Console
+
   match command {
     :create(columns, options) => create(folder, columns, options)
     :insert(file) => {

@@ -37,7 +37,12 @@ expect "$("$PROGRAM" defects query --count)" 67200
 to_full_disk() { "$PROGRAM" defects "$@" > /dev/full; }
 expect_exit 0 to_full_disk insert incoming/rows.csv
 expect "$("$PROGRAM" defects query --count)" 95200
-expect_exit 3 to_full_disk status
+for change in 'delete line=0' 'regroup --to day:week --steps 1' regroup; do
+  expect_exit 0 to_full_disk $change
+done
+for question in query 'query --count' status blocks advise check; do
+  expect_exit 3 to_full_disk $question
+done
 
 expect_exit 1 "$PROGRAM" missing status
 expect_exit 2 "$PROGRAM" defects frobnicate
