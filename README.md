@@ -54,7 +54,8 @@ A table is a folder, here `defects`:
   left out. A row has to meet one term for each column that's named, so `line=1 line=4 defect=dent`
   finds the dents of two lines.
 - The **exit code** is 1 if the request is refused or no grouping meets the limit, 2 for a wrong
-  option, 3 if a file can't be read or written, and 4 if the table is damaged.
+  option, 3 if a file can't be read or written, and 4 if the table is damaged. A change that's
+  saved exits with 0 even if its report can't be printed, and then the report goes to standard error.
 
 ## How it works
 

@@ -81,12 +81,12 @@ fn create(folder: Path, columns: [Text], options: Create) {
   store.create(folder, Definition.parse(columns, attributes, page_size, block_pages, waste_limit))
 }
 
-fn insert(folder: Path, edit input: csv_rows.Input) {
+fn insert(folder: Path, edit input: csv_rows.Input) -> Text {
   var writer = Writer.open(folder)
   columns = writer.store.catalog.definition.columns
   count = input.each_row(columns, stored => writer.add_row(stored))
   writer.commit(rows_gained: count)
-  Console.print("inserted {count.with_noun("row", "rows")}")
+  "inserted {count.with_noun("row", "rows")}"
 }
 
 fn query(folder: Path, terms: [Text], options: Query) {
@@ -100,7 +100,7 @@ fn query(folder: Path, terms: [Text], options: Query) {
 
 fn print_count(opened: Store, filter: Filter) -> Tally {
   tally = queries.count(opened, filter)
-  Console.print("{tally.rows}")
+  print_line("{tally.rows}")
   tally
 }
 
@@ -115,10 +115,10 @@ fn print_rows(opened: Store, filter: Filter) -> Tally {
   tally
 }
 
-fn delete(folder: Path, terms: [Text]) {
+fn delete(folder: Path, terms: [Text]) -> Text {
   var writer = Writer.open(folder)
   filter = Filter.parse(terms, writer.store.catalog.definition)
-  Console.print(reports.deletion(deletion.delete(edit writer, filter)))
+  reports.deletion(deletion.delete(edit writer, filter))
 }
 
 fn advise(folder: Path, options: Advise) {
@@ -126,15 +126,15 @@ fn advise(folder: Path, options: Advise) {
   limit = options.waste_limit else opened.catalog.definition.waste_limit
   forecasts = advice.forecasts(opened)
   best = advice.recommend(forecasts, limit)
-  Console.print(reports.advice(opened.catalog, forecasts, best))
+  print_line(reports.advice(opened.catalog, forecasts, best))
   if best is none { fail advice.nothing_meets(limit) }
 }
 
-fn regroup(folder: Path, options: Regroup) {
+fn regroup(folder: Path, options: Regroup) -> Text {
   var writer = Writer.open(folder)
   if new_grouping(writer.store, options) is some(grouping) { writer.start_regrouping(grouping) }
   steps = regrouping.carry_on(edit writer, options.step_size, options.steps)
-  Console.print(reports.regrouped(writer.store.catalog, steps))
+  reports.regrouped(writer.store.catalog, steps)
 }
 
 // Returns none if the regrouping that's under way should go on.
@@ -153,24 +153,31 @@ fn new_grouping(opened: Store, options: Regroup) -> Grouping? {
 
 fn check(folder: Path) {
   faults = audit.faults(Store.open_to_read(folder))
-  for fault in faults { Console.print(printf.replace_control_chars(fault)) }
+  for fault in faults { print_line(printf.replace_control_chars(fault)) }
   if not faults.is_empty() {
     fail damage("{faults.size.with_noun("block is", "blocks are")} at fault")
   }
 
-  Console.print("ok")
+  print_line("ok")
 }
 
-fn change<E>(folder: Path, make_change: fn() fails E) {
-  make_change() catch failure {
+fn change<E>(folder: Path, make_change: fn() -> Text fails E) {
+  summary = make_change() catch failure {
     store.give_back_room(folder)
     fail failure
   }
+
+  // The change is saved, so this mustn't make it look as if it failed.
+  io.write_stdout("{summary}\n") catch e {
+    io.print_error("blocktable: {summary}, but couldn't print that: {e.unquoted()}")
+  }
 }
 
+fn print_line(line: Str) { io.with_stdout(print => print("{line}\n")) }
+
 fn run(folder: Path, command: Command) {
-  // A print that's lost would choose the exit code, even after a change was saved.
-  claim never uses Console
+  // These two fail if output is lost, where another print would choose the exit code itself.
+  claim never uses Console except [io.with_stdout, io.write_stdout]
 
   match command {
     :create(columns, options) => create(folder, columns, options)
@@ -180,11 +187,11 @@ fn run(folder: Path, command: Command) {
     }
     :query(terms, options) => query(folder, terms, options)
     :delete(terms) => change(folder, () => delete(folder, terms))
-    :blocks => Console.print(reports.blocks(Store.open_to_read(folder).catalog))
+    :blocks => print_line(reports.blocks(Store.open_to_read(folder).catalog))
     :advise(options) => advise(folder, options)
     :regroup(options) => change(folder, () => regroup(folder, options))
     :check => check(folder)
-    :status => Console.print(reports.status(Store.open_to_read(folder).catalog))
+    :status => print_line(reports.status(Store.open_to_read(folder).catalog))
   }
 }
 
