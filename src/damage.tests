@@ -1,6 +1,8 @@
 // Commands on a table whose file of pages is damaged.
-import server/scenarios { CommandResult, read_file_bytes, run_command, write_file }
-import ./helpers { failure, flip_bit, header, output, sample, with_empty_table, with_sample_table }
+import server/scenarios { CommandResult, read_file_bytes, remove_file, run_command, write_file }
+import ./helpers {
+  create_defects, failure, flip_bit, header, output, sample, with_empty_table, with_sample_table,
+}
 
 test "a row isn't inserted into a damaged block" with scenarios {
   with_empty_table(() => {
@@ -101,5 +103,20 @@ test "a query goes on past several damaged blocks, and reports the first" with s
       ..failure(4, "the table is damaged: block 2 fails its checksum"),
       stdout: header + "1,2027-01-04,dent\n".repeat(5) + "1,2027-01-06,dent\n2,2027-01-05,chip\n",
     }
+  })
+}
+
+test "a table that has lost its catalog isn't said to be absent" with scenarios {
+  with_sample_table(() => {
+    remove_file("t/catalog")
+    expect run_command("t check") == failure(4, "the table is damaged: the file catalog is missing")
+  })
+}
+
+test "a refused create doesn't put an empty file in place of missing pages" with scenarios {
+  with_sample_table(() => {
+    remove_file("t/pages")
+    expect run_command(create_defects) == failure(1, "there's already a table in that folder")
+    expect read_file_bytes("t/pages") is none
   })
 }
