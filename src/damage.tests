@@ -1,7 +1,8 @@
 // Commands on a table whose file of pages is damaged.
 import server/scenarios { CommandResult, read_file_bytes, remove_file, run_command, write_file }
 import ./helpers {
-  create_defects, failure, flip_bit, header, output, sample, with_empty_table, with_sample_table,
+  contents_of, create_defects, failure, flip_bit, header, output, sample, with_empty_table,
+  with_sample_table,
 }
 
 test "a row isn't inserted into a damaged block" with scenarios {
@@ -118,5 +119,23 @@ test "a refused create doesn't put an empty file in place of missing pages" with
     remove_file("t/pages")
     expect run_command(create_defects) == failure(1, "there's already a table in that folder")
     expect read_file_bytes("t/pages") is none
+  })
+}
+
+test "whichever file is missing, each command reports it and leaves the folder alone"
+    with scenarios {
+  (missing, kept) = each(("catalog", "pages"), ("pages", "catalog"))
+  with_sample_table(() => {
+    remove_file("t/{missing}")
+    before = contents_of("t/{kept}")
+    expect run_command(create_defects) == failure(1, "there's already a table in that folder")
+    for command in [
+      "insert", "query", "delete line=1", "status", "blocks", "advise", "regroup", "check",
+    ] {
+      expect run_command("t {command}", input: header + sample)
+        == failure(4, "the table is damaged: the file {missing} is missing")
+    }
+
+    expect read_file_bytes("t/{missing}") is none and contents_of("t/{kept}") == before
   })
 }
