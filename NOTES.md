@@ -55,4 +55,5 @@
 - A damaged block fails each command that has to read it or add rows to it. A query first prints
   the matching rows of the sound blocks. Deleting by the block's combination drops it, along with
   that combination's other blocks, so query their rows first.
+- A table that has lost one of its two files is damaged, and every command fails until it's restored.
 - Damage to the journal's last step can't be told from a crash, so that step is taken again.

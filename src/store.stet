@@ -14,7 +14,7 @@ import ./frames
 import ./free_blocks { FreeBlocks }
 import ./packing { rows_in, rows_join }
 import ./pages { Contents, Pages }
-import ./problems { Unconfirmed, refusal }
+import ./problems { Unconfirmed, damage, refusal }
 
 // The last two fields are for proofs. `saved` has the blocks of the catalog as it was last read or
 // saved, and `written` has the rows that have been written to blocks since then.
@@ -36,11 +36,10 @@ pub fn Store.row_size(self) -> Size { @pages.row_size }
 pub fn create(folder: Path, take definition: Definition) {
   io.make_folders(folder)
   io.sync_parent(folder)  // A run that was killed may have made the folder and not synced it.
+  require_no_table(folder)
   file = io.open_to_write("{folder}/pages")
   take_turn(folder, file, shared: false)
-  if io.exists("{folder}/catalog") or file.size() > 0 {
-    fail refusal("there's already a table in that folder")
-  }
+  require_no_table(folder)  // Another run may have made one meanwhile.
 
   var catalog = Catalog(definition)
   io.save("{folder}/catalog", catalog.next_checkpoint())
@@ -77,8 +76,21 @@ pub fn Store.each_row_in<E>(self, id: BlockId, visit: fn(Row) fails E) {
   for stored in contents.rows() { visit(Row.decode(stored, @catalog.definition.columns)) }
 }
 
+// An empty `pages` alone is what's left of a create that was cut short.
+fn has_table(folder: Path) -> Bool {
+  io.exists("{folder}/catalog")
+    or (io.stat("{folder}/pages") is some(pages) and pages.kind is :file and pages.size > 0)
+}
+
+fn require_no_table(folder: Path) {
+  if has_table(folder) { fail refusal("there's already a table in that folder") }
+}
+
 fn require_table(folder: Path) {
-  if not io.exists("{folder}/catalog") { fail refusal("there's no table in that folder") }
+  if not has_table(folder) { fail refusal("there's no table in that folder") }
+  for name in ["catalog", "pages"] {
+    if not io.exists("{folder}/{name}") { fail damage("the file {name} is missing") }
+  }
 }
 
 // Locks aren't given out in order, so whoever is waiting for one holds the folder's lock as a
