@@ -139,3 +139,19 @@ test "whichever file is missing, each command reports it and leaves the folder a
     expect read_file_bytes("t/{missing}") is none and contents_of("t/{kept}") == before
   })
 }
+
+// The combination that `check` gives for the one damaged block.
+fn damaged_combination() -> Text {
+  (_, some(rest)) = run_command("t check").stdout.cut('(') else panic("a block is damaged")
+  rest.trim_suffix(")\n")
+}
+
+test "deleting what a check names drops the damaged block, and not one that looks like it"
+    with scenarios {
+  with_empty_table(() => {
+    _ = output("t insert", header + "1,2027-01-04,dent \n1,2027-01-04,dent\n")
+    flip_bit("t/pages", 0)
+    _ = output("t delete {damaged_combination()}")
+    expect run_command("t query") == CommandResult { stdout: header + "1,2027-01-04,dent\n" }
+  })
+}
