@@ -155,3 +155,32 @@ test "deleting what a check names drops the damaged block, and not one that look
     expect run_command("t query") == CommandResult { stdout: header + "1,2027-01-04,dent\n" }
   })
 }
+
+type Defect = Text where it.size <= 6
+
+fn expect_named_exactly(defect: Defect) {
+  with_empty_table(() => {
+    _ = output("t insert", header + "1,2027-01-04,\"{defect.replace("\"", "\"\"")}\"\n")
+    (_, some(listed)) = output("t blocks").lines()[1].cut_text("  1  ") else panic("it has a row")
+    flip_bit("t/pages", 0)
+    expect damaged_combination() == listed
+
+    if defect.has(0) {
+      // No command line can hold a NUL, so the terms mustn't pass for another text's.
+      expect run_command("t delete {listed.replace("\\x00", "")}").exit_code == 1
+    } else {
+      expect output("t delete {listed}") == "deleted 1 row: 1 block freed unread, 0 read\n"
+    }
+  })
+}
+
+test "whatever its text, a block's combination is printed as terms that name it" (defect: Defect)
+    with scenarios {
+  expect_named_exactly(defect)
+}
+
+test "so is one whose text is awkward in a shell or on a terminal" with scenarios {
+  expect_named_exactly(
+    each("", " ", "a b=c", "it's", "\"", "a\\", "\r\n", "\ta1", "\u{200e}é", "a\0=b")
+  )
+}
