@@ -55,5 +55,7 @@
 - A damaged block fails each command that has to read it or add rows to it. A query first prints
   the matching rows of the sound blocks. Deleting by the block's combination drops it, along with
   that combination's other blocks, so query their rows first.
+- No term can name a text that has a NUL. `blocks` and `check` print its term with a colon in place
+  of `=`, which is refused, so leave it out and delete by the other attributes.
 - A table that has lost one of its two files is damaged, and every command fails until it's restored.
 - Damage to the journal's last step can't be told from a crash, so that step is taken again.

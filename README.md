@@ -41,7 +41,7 @@ A table is a folder, here `defects`:
 | `insert [FILE]` | Adds all the rows of a CSV file or standard input, or none. The header names the columns |
 | `query [TERM…]` | Prints the matching rows as CSV, or with `--count` their number. `--explain` says how many blocks were read |
 | `delete TERM…` | Removes all the matching rows, or none |
-| `status`, `blocks` | Show the grouping and the waste, and each block's combination |
+| `status`, `blocks` | Show the grouping and the waste, and each block's combination, as terms that are quoted for a shell |
 | `advise` | Forecasts each offered grouping, and recommends one. It takes `--waste-limit` |
 | `regroup` | Carries on an unfinished regrouping, or else starts the recommended one. `--to day:week` or `--waste-limit` chooses anew, `--step-size` (64 blocks) sizes a step, and `--steps N` pauses after N |
 | `check` | Reads every block, and names those that are damaged |

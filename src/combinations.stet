@@ -1,6 +1,7 @@
 // A combination is one bucket for each of a table's attributes. A block keeps the buckets
 // themselves, and not the grouping that they came from, so blocks of several groupings can live
 // side by side, and a query needn't know that a regrouping is under way.
+import shlex
 import ./columns { Column, Row }
 import ./definition { Definition, Grouping }
 import ./spans { Span }
@@ -34,9 +35,23 @@ pub fn regrouped(buckets: [Bucket], definition: Definition, grouping: Grouping) 
   })
 }
 
-// Returns text such as "line=3 day=2027-01-04..2027-01-10".
+// Returns the terms that name the combination, as they'd be typed in a shell, such as
+// "line=3 day=2027-01-04..2027-01-10 defect='deep dent'".
 pub fn combination_label(combination: [Bucket], columns: [Column]) -> Text {
-  combination
-    .map(bucket => "{columns[bucket.column].name}={bucket.span.label(columns[bucket.column])}")
-    .join(" ")
+  combination.map(bucket => term_for(bucket.span, columns[bucket.column])).join(" ")
+}
+
+fn term_for(span: Span, column: Column) -> Text {
+  value = span.label(column)
+  if not value.chars.any(char => char.is_unsafe_to_print()) {
+    return "{column.name}={shlex.quote(value)}"
+  }
+
+  // A shell would cut the text short at a NUL, and so name another. With a colon, it's refused.
+  sign = if value.has(0) { ":" } else { "=" }
+  "{column.name}{sign}$'{value.bytes.map(escaped).join("")}'"
+}
+
+fn escaped(byte: u8) -> Text {
+  if byte.is_letter() or byte.is_digit() { "{Char(byte)}" } else { "\\x{byte.hex(2)}" }
 }

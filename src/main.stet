@@ -1,7 +1,6 @@
 // The command that drives the storage engine.
 import cli
 import io
-import printf
 import system
 import ./advice
 import ./audit
@@ -153,7 +152,7 @@ fn new_grouping(opened: Store, options: Regroup) -> Grouping? {
 
 fn check(folder: Path) {
   faults = audit.faults(Store.open_to_read(folder))
-  for fault in faults { print_line(printf.replace_control_chars(fault)) }
+  for fault in faults { print_line(fault) }
   if not faults.is_empty() {
     fail damage("{faults.size.with_noun("block is", "blocks are")} at fault")
   }
