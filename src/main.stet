@@ -18,6 +18,20 @@ import ./store { Store, Writer }
 claim never uses io.File.write_at except [Store.append, Store.save_step]
 claim never uses io.File.resize except [Store.trim]
 
+claim never uses files except [
+  Store.append,
+  Store.save_step,
+  Store.save_checkpoint,
+  Store.trim,
+  store.create,
+  store.take_turn,
+  files.read,
+  io.open_to_write,
+  io.sync,
+  io.File.sync,
+  io.File.unlock,
+]
+
 // Nothing else takes rows out of the table.
 claim never uses Writer.drop_block except [deletion.delete]
 claim never uses Writer.take_block except [deletion.delete, regrouping.take_step]

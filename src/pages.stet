@@ -119,5 +119,7 @@ pub fn Pages.append(self, file: io.File, id: BlockId, edit block: Block, rows: [
 // start with this too. If a sync has failed, a disk may never again save the parts of the file that
 // were new to it, unless they're cut off first.
 pub fn Pages.trim(self, file: io.File, blocks: Size) {
+  claim before io.File.resize(_, size) { size == blocks * @block_size }
+
   if file.size() > blocks * @block_size { file.resize(blocks * @block_size) }
 }

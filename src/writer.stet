@@ -124,6 +124,7 @@ fn Store.mark_saved(edit self) {
 
 fn Store.trim(self) {
   proved require @is_saved()
+  claim never uses files except [Pages.trim]
 
   // No block that the saved catalog points to is cut off, even if its last step is lost.
   claim before Pages.trim(_, _, blocks) {
@@ -137,6 +138,10 @@ fn Store.trim(self) {
 fn Store.append(edit self, id: BlockId, take block: Block, rows: [u8]) {
   // Nothing is written over a row that's in use, or that a crash would bring back.
   proved require not @catalog.map.blocks.has(id) and @spares_saved_rows(id, block)
+  claim never uses files except [Pages.append]
+  claim before Pages.append(_, _, target, filled, added) {
+    target == id and filled == old block and added == rows
+  }
 
   // The rows that proofs take as written are those that the catalog now has in the block.
   claim if succeeds {
