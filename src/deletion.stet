@@ -3,7 +3,7 @@ import ./block_map { BlockId }
 import ./columns { Column, Row }
 import ./filters { Filter }
 import ./pages { Contents }
-import ./store { Writer }
+import ./store { Store, Writer }
 
 pub data Deletion { rows: Size = 0, blocks_dropped: Size = 0, blocks_read: Size = 0 }
 
@@ -24,26 +24,52 @@ spec fn keeps_the_others(writer: Writer, filter: Filter) -> Bool {
   }
 }
 
-// A block that the filter covers, such as one of a day that's dropped, is released unread.
 pub fn delete(edit writer: Writer, filter: Filter) -> Deletion {
   proved require writer.is_idle()
   claim before Writer.commit(saving, _) { keeps_the_others(saving, filter) }
+  claim if succeeds { Writer.commit returned _ }
+
+  // No block that may hold a matching row is passed over.
+  claim before Writer.commit(_, _) {
+    every id, block in (old writer).store.catalog.map.blocks {
+      if filter.may_match(block.combination) { Deletion.visit(_, _, id, _) returned _ }
+    }
+  }
 
   var deletion = Deletion {}
-  for id in writer.store.catalog.map.find(filter) {
+  ids = writer.store.catalog.map.find(filter)
+  for done, id in ids {
     invariant keeps_the_others(writer, filter)
+    invariant every earlier in ids[..done] { Deletion.visit(_, _, earlier, _) returned _ }
 
-    if filter.covers(writer.store.catalog.map.blocks[id].combination) {
-      deletion.rows += writer.drop_block(id).rows
-      deletion.blocks_dropped += 1
-    } else {
-      deletion.rows += delete_within(edit writer, writer.store.read_block(id), filter)
-      deletion.blocks_read += 1
-    }
+    deletion.visit(edit writer, id, filter)
   }
 
   writer.commit(rows_gained: -deletion.rows)
   deletion
+}
+
+// A block that the filter covers, such as one of a day that's dropped, is released unread.
+fn Deletion.visit(edit self, edit writer: Writer, id: BlockId, filter: Filter) {
+  proved require keeps_the_others(writer, filter)
+  claim if succeeds { keeps_the_others(writer, filter) }
+  claim if succeeds {
+    if filter.covers((old writer).store.catalog.map.blocks[id].combination) {
+      Writer.drop_block(_, id) returned _ and Store.read_block never called
+    } else {
+      delete_within returned _
+    }
+  }
+
+  claim before delete_within(_, contents, _) { contents.id == id }
+
+  if filter.covers(writer.store.catalog.map.blocks[id].combination) {
+    @rows += writer.drop_block(id).rows
+    @blocks_dropped += 1
+  } else {
+    @rows += delete_within(edit writer, writer.store.read_block(id), filter)
+    @blocks_read += 1
+  }
 }
 
 // If any row matches, this releases the block and adds its other rows again. That leaves the saved

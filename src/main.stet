@@ -36,6 +36,9 @@ claim never uses files except [
 claim never uses Writer.drop_block except [deletion.delete]
 claim never uses Writer.take_block except [deletion.delete, regrouping.take_step]
 
+// Nothing else says that a regrouping is done.
+claim never uses Writer.finish_regrouping except [regrouping.carry_on]
+
 // Keeps a table whose rows are stored in blocks, by their combination of chosen attributes.
 data Options { folder: cli.File, command: Command }
 
@@ -95,6 +98,8 @@ fn create(folder: Path, columns: [Text], options: Create) {
 }
 
 fn insert(folder: Path, edit input: csv_rows.Input) -> Text {
+  claim if succeeds { Writer.commit returned _ }
+
   var writer = Writer.open(folder)
   columns = writer.store.catalog.definition.columns
   count = input.each_row(columns, stored => writer.add_row(stored))

@@ -10,6 +10,15 @@ pub data Tally { rows: Size = 0, blocks_read: Size = 0 }
 // Goes on past a damaged block, and fails at the end, so that no row of a sound block is out of
 // reach.
 pub fn each_match<E>(store: Store, filter: Filter, visit: fn(Row) fails E) -> Tally {
+  // It reads each block that may hold a matching row, and none twice.
+  claim if succeeds {
+    every id, block in store.catalog.map.blocks {
+      if filter.may_match(block.combination) { Store.read_block(_, id) returned _ }
+    }
+  } except [visit]
+
+  claim before Store.read_block(_, id) { Store.read_block(_, id) never called } except [visit]
+
   columns = store.catalog.definition.columns
   var tally = Tally {}, first_damage: Damage? = none
   for id in store.catalog.map.find(filter) {

@@ -261,7 +261,9 @@ pub fn Writer.commit(edit self, rows_gained: Int) {
     Writer.sync_rows returned _ and (old self).is_all_written(saving)
   }
 
-  claim if succeeds { @store.is_saved() and @is_idle() }
+  claim if succeeds {
+    Store.save_checkpoint returned _ and @store.is_saved() and @is_idle()
+  }
 
   @sync_rows(rows_gained)
   @store.save_checkpoint() catch e { fail Unconfirmed { cause: e } }
