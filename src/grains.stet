@@ -80,17 +80,6 @@ fn multiples_around(number: Int, width: Width) -> Span {
   :range(low, high)
 }
 
-// Each number in a bucket has that same bucket, so a row has just one combination.
-pub proof fn widths_never_overlap(number: Int, other: Int, width: Width) {
-  claim if multiples_around(number, width).has(:number(other)) {
-    multiples_around(other, width) == multiples_around(number, width)
-  }
-}
-
-pub proof fn weeks_never_overlap(day: time.DayNumber, other: time.DayNumber) {
-  claim if week_around(day).has(:number(other)) { week_around(other) == week_around(day) }
-}
-
 // The first and last weeks stop where the calendar does.
 fn week_around(day: time.DayNumber) -> Span {
   monday = day - (day + 3).floor_mod(7)  // Day 0 was a Thursday.
@@ -101,10 +90,63 @@ fn week_around(day: time.DayNumber) -> Span {
 fn months_around(day: time.DayNumber, count: time.Month) -> Span {
   claim result.has(:number(day))
 
-  date = time.Date.from_day_number(day)
+  (first, last) = run_of_months(time.Date.from_day_number(day), count)
+  proof between_dates(first, day, last)
+  :range(first.day_number(), last.day_number())
+}
+
+// Returns the run's first and last days.
+fn run_of_months(date: time.Date, count: time.Month) -> (time.Date, time.Date) {
   first_month = date.month - (date.month - 1) % count
-  var low = day - (date.day - 1), high = day + time.days_in_month(date.year, date.month) - date.day
-  for month in first_month..date.month { low -= time.days_in_month(date.year, month) }
-  for month in date.month + 1..first_month + count { high += time.days_in_month(date.year, month) }
-  :range(low, high)
+  last_month = first_month + count - 1
+  (
+    time.Date { year: date.year, month: first_month, day: 1 },
+    time.Date {
+      year: date.year,
+      month: last_month,
+      day: time.days_in_month(date.year, last_month),
+    },
+  )
+}
+
+spec fn is_earlier(a: time.Date, b: time.Date) -> Bool {
+  a.year < b.year
+    or (a.year == b.year and (a.month < b.month or (a.month == b.month and a.day < b.day)))
+}
+
+// Day numbers are in the order of the calendar.
+proof fn between_dates(first: time.Date, day: time.DayNumber, last: time.Date) {
+  claim (first.day_number() <= day) == not is_earlier(time.Date.from_day_number(day), first)
+  claim (day <= last.day_number()) == not is_earlier(last, time.Date.from_day_number(day))
+
+  time.date_round_trip_from_day(day)
+  time.epoch_day_is_monotonic(time.Date.from_day_number(day), first)
+  time.epoch_day_is_monotonic(last, time.Date.from_day_number(day))
+}
+
+proof fn months_never_overlap(day: time.DayNumber, other: time.DayNumber, count: time.Month) {
+  require count is 1 | 3 | 12
+  claim if months_around(day, count).has(:number(other)) {
+    months_around(other, count) == months_around(day, count)
+  }
+
+  (first, last) = run_of_months(time.Date.from_day_number(day), count)
+  between_dates(first, other, last)
+}
+
+// Each number in a bucket has that same bucket, so a row has just one combination.
+pub proof fn widths_never_overlap(width: Width, number: Int, other: Int) {
+  claim if Grain.width(width).bucket_of(:number(number)).has(:number(other)) {
+    Grain.width(width).bucket_of(:number(other)) == Grain.width(width).bucket_of(:number(number))
+  }
+}
+
+pub proof fn dates_never_overlap(grain: Grain, day: time.DayNumber, other: time.DayNumber) {
+  claim if grain.bucket_of(:number(day)).has(:number(other)) {
+    grain.bucket_of(:number(other)) == grain.bucket_of(:number(day))
+  }
+
+  months_never_overlap(day, other, 1)
+  months_never_overlap(day, other, 3)
+  months_never_overlap(day, other, 12)
 }
