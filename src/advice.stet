@@ -100,6 +100,15 @@ pub fn recommend(forecasts: [Forecast], limit: Percent) -> Forecast? {
     }
   }
 
+  // A tie goes to the one with more combinations.
+  claim if result is some(best) {
+    every other in forecasts {
+      if other.room.meets(limit) and other.grouping.sum() == best.grouping.sum() {
+        other.combinations <= best.combinations
+      }
+    }
+  }
+
   var best: Forecast? = none
   for forecast in forecasts {
     if not forecast.room.meets(limit) { continue }
