@@ -102,6 +102,12 @@ test "two commands at once act as if one ran after the other" (first: Rival, sec
   })
 }
 
+test "of two creates at once, one makes the table and the other is refused" with scenarios {
+  with_table_by_line(() => check_concurrent(create_defects, "t create n:number --by n", reads: [
+    "t status",
+  ]))
+}
+
 test "queries and changes at the same time as two regroupings see each row once" with scenarios {
   set_time_limit(120s)
   with_sample_table(() => {

@@ -62,6 +62,10 @@ spec fn Store.differs_only_in(self, changed: Set<BlockId>) -> Bool {
 
 pub fn Writer.open(folder: Path) -> Writer {
   claim if succeeds { result.is_idle() }
+  claim if succeeds { take_turn(shared: false) returned _ }
+
+  // It only builds on a catalog that it read under the lock, and whose name is durable.
+  claim before Store.load(_, _) { take_turn(shared: false) returned _ and io.sync returned _ }
 
   require_table(folder)
   file = io.open_to_write("{folder}/pages", create: false)
@@ -332,6 +336,11 @@ pub type Meanwhile = unchanged | changed
 pub fn Writer.give_way(edit self) -> Meanwhile {
   require @changed.is_empty() and @waiting.is_empty()
   claim if succeeds and (old self).is_idle() { @is_idle() }
+
+  // It ends with the table to itself again.
+  claim if succeeds {
+    after io.File.unlock returned _ { take_turn(shared: false) returned _ }
+  }
 
   @store.file.unlock()
   take_turn(@store.folder, @store.file, shared: false)
