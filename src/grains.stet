@@ -91,7 +91,6 @@ fn months_around(day: time.DayNumber, count: time.Month) -> Span {
   claim result.has(:number(day))
 
   (first, last) = run_of_months(time.Date.from_day_number(day), count)
-  proof between_dates(first, day, last)
   :range(first.day_number(), last.day_number())
 }
 
@@ -118,10 +117,6 @@ spec fn is_earlier(a: time.Date, b: time.Date) -> Bool {
 proof fn between_dates(first: time.Date, day: time.DayNumber, last: time.Date) {
   claim (first.day_number() <= day) == not is_earlier(time.Date.from_day_number(day), first)
   claim (day <= last.day_number()) == not is_earlier(last, time.Date.from_day_number(day))
-
-  time.date_round_trip_from_day(day)
-  time.epoch_day_is_monotonic(time.Date.from_day_number(day), first)
-  time.epoch_day_is_monotonic(last, time.Date.from_day_number(day))
 }
 
 proof fn months_never_overlap(day: time.DayNumber, other: time.DayNumber, count: time.Month) {
