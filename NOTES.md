@@ -15,6 +15,21 @@
 - **What happens to a row whose combination has a damaged block?** If the row would go into that
   block, the whole command fails, and it can be repeated once the block is dropped. If that block is
   full, it isn't read, and the row goes to a sound one.
+- **Should a query that nobody reads hold up the others?** It keeps its lock until it has printed
+  everything, and once a change is waiting for it, later queries wait too. So a script that runs a
+  query for each row of another can hang for good if an insert arrives. Holding the output in memory
+  or a file would end that, at the cost of room. For now, send the first query to a file.
+- **Is a block that the disk can't read a damaged one?** No, since the error may pass. A query or a
+  check stops there with 3, and doesn't name the block. If it were damage, they would go on to the
+  other blocks, and the user could drop it.
+- **Should a deletion work on a disk with no room at all?** It doesn't, since it saves a new catalog
+  before it frees anything. The table would have to keep that much room in reserve.
+- **Should `day=A.. day=..B` mean the days between?** It means either, as any two terms for one
+  column do, so if A is before B, a deletion removes every row. The alternative is to refuse terms
+  that together name every value, as `day=..` is refused.
+- **Is a journal that has lost its end damaged?** That can't be told from a crash, so the lost steps
+  are taken again. Losing one step is harmless. After several, blocks that they had reused fail their
+  checksums. Telling the two apart would take a second record and a second sync for each step.
 
 ## Rules that must always hold
 1. Every row in a block belongs to that block's combination.
@@ -37,10 +52,15 @@
 - The recommendation may be finer than the current grouping, if the table has filled up.
 - A week starts on Monday. The buckets of a width start at its multiples, so -1 is in -10..-1.
 - A table may hold the same row several times. There are no missing values, but a text may be empty.
+- An insert skips blank lines, so in a table of one column an empty text is written `""`. Input with
+  no lines at all inserts no rows, and succeeds.
 - A query's rows come in no set order, and texts are compared byte for byte.
 - A row has to fit in a page. A page has at most 1 MiB, a block 1,024 pages, and a text 65,535 bytes.
 - Queries run side by side. A change waits for those that are running, even one whose output isn't
   being read. A regrouping lets a waiting command in after each step.
+- If two regroupings run at once, both finish with the grouping that was chosen last.
+- The advice lists every mix of grains, so each further date attribute makes it five times as long,
+  unless the table offers fewer grains.
 - Rows that are inserted during a regrouping go straight to the new grouping.
 - An insert reads a file as it goes, but holds all of a pipe's input in memory first.
 - A block is never freed or counted unread if a term names a column that isn't an attribute.
@@ -58,4 +78,3 @@
 - No term can name a text that has a NUL. `blocks` and `check` print its term with a colon in place
   of `=`, which is refused, so leave it out and delete by the other attributes.
 - A table that has lost one of its two files is damaged, and every command fails until it's restored.
-- Damage to the journal's last step can't be told from a crash, so that step is taken again.

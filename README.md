@@ -76,26 +76,30 @@ Proved, of blocks and indexes:
   is only tested.
 - No block in use is empty, and at most one of a combination's blocks isn't full.
 - The combination that's worked out for a row has a bucket for each attribute, and the row is in
-  each of them. No two weeks overlap, and nor do two buckets of one width. For months, quarters and
-  years that's only tested.
+  each of them. No two buckets of one grain overlap. That they start and end where the calendar or
+  the width says is only tested.
 - The indexes give a query just the blocks whose buckets overlap its terms, and each of them once.
   As long as rows belong to their blocks, a skipped block has no matching row, and one that's
-  counted or dropped unread has only matching rows. Reading the terms and the rows is only tested.
+  counted or dropped unread has only matching rows. A query that prints rows reads each of those
+  blocks just once. Reading the terms, picking out a block's rows, and `--count` are only tested.
 - A block counts as covered just when each named column is an attribute, and its terms, alone or
-  together, name every value of the block's bucket. That it then goes unread is only tested.
+  together, name every value of the block's bucket.
 
 Proved, of changes:
 - A regrouping's step adds again each row of the blocks that it gives up, just once, and no other
   row.
-- A deletion drops unread only the blocks that are covered. If a block that it searches has a
-  matching row, it adds again each of the other rows, just once, and none that matches. That it
-  searches all the blocks that it should, and the count that it prints, are only tested.
+- A deletion visits each block that may hold a matching row. It drops the block without a read if
+  it's covered, and otherwise searches it. If that finds a matching row, it adds again each of the
+  other rows, just once, and none that matches. The count that it prints is only tested.
+- An insert or a deletion is only reported as done once a new catalog has been saved. What goes into
+  that file is only tested.
 - Before a change is saved, each row that it added goes to just one block, and into that block's
   count and checksum. Laying the bytes out in pages and reading them back is only tested.
 - A block that's handed out as free is neither in use nor in the saved catalog. Rows are only
   written after a block's saved ones, and shrinking the file cuts off no saved block. "Saved" means
-  as the command last read or saved it. That the locks keep other commands out meanwhile is only
-  tested.
+  as the command last read or saved it. Nor is a block cut off that the journal's last step
+  released. A change asks for the lock before it reads the catalog, and again after it gives way.
+  That the locks keep other commands out meanwhile is only tested.
 - A journaled step has every block that changed, and replaying it gives just those changes. Storing
   it in the file, and finding the last whole step after a crash, are only tested.
 - A regrouping is only marked as finished once every block has the new grouping's buckets. Working
@@ -107,7 +111,7 @@ Proved, of advice:
   tested.
 - The recommendation meets the limit, and no forecast that meets it is finer by the measure in
   NOTES.md. So no attribute is coarsened needlessly. Nothing is recommended only if nothing meets
-  the limit. How ties are broken is only tested.
+  the limit. A tie goes to more combinations, and a tie in that too is only tested.
 
 Checked at run time:
 - Every row is checked against its block's combination as it's written, and every write against the
@@ -122,6 +126,8 @@ Only tested:
   commands that include half-finished regroupings. Its four tables have columns that aren't
   attributes, every grain of dates, and widths that don't nest.
 - A kill, a power cut or a failing disk at each file operation loses and repeats no row.
+- A change that runs out of disk gives back the room that it took.
 - Commands that run at the same time, even beside two regroupings, see each row once.
 - A dropped day's blocks aren't read, and nor are a week's that's named day by day.
+- The terms that `blocks` and `check` print name that block, whatever its texts are.
 - Whichever byte of `pages` is changed, a query prints just the rows of the sound blocks.
