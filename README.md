@@ -97,9 +97,8 @@ Proved, of changes:
   count and checksum. Laying the bytes out in pages and reading them back is only tested.
 - A block that's handed out as free is neither in use nor in the saved catalog. Rows are only
   written after a block's saved ones, and shrinking the file cuts off no saved block. "Saved" means
-  as the command last read or saved it. Nor is a block cut off that the journal's last step
-  released. A change asks for the lock before it reads the catalog, and again after it gives way.
-  That the locks keep other commands out meanwhile is only tested.
+  as the command last read or saved it. A change takes the lock before it reads the catalog, and
+  again after it gives way. That the locks keep other commands out meanwhile is only tested.
 - A journaled step has every block that changed, and replaying it gives just those changes. Storing
   it in the file, and finding the last whole step after a crash, are only tested.
 - A regrouping is only marked as finished once every block has the new grouping's buckets. Working
@@ -126,7 +125,8 @@ Only tested:
   commands that include half-finished regroupings. Its four tables have columns that aren't
   attributes, every grain of dates, and widths that don't nest.
 - A kill, a power cut or a failing disk at each file operation loses and repeats no row.
-- A change that runs out of disk gives back the room that it took.
+- A change that runs out of disk gives back the room that it took, and cuts off no block that would
+  come back if the journal's last step were lost.
 - Commands that run at the same time, even beside two regroupings, see each row once.
 - A dropped day's blocks aren't read, and nor are a week's that's named day by day.
 - The terms that `blocks` and `check` print name that block, whatever its texts are.
