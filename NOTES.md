@@ -1,20 +1,6 @@
 # Notes
 
 ## Open questions about the spec
-- **Which grouping is "finest" when several attributes can be coarsened?** Each attribute has a
-  list of offered grains, finest first, and every mix of them is an offered grouping. The finest is
-  the one that's the fewest places down those lists in all. A tie goes to the one that gives more
-  combinations, and then to the one that keeps the earlier attributes finer.
-- **What if no offered grouping meets the limit?** Nothing is recommended, and nothing is regrouped
-  unless the user names a grouping.
-- **Does the table coarsen by itself?** No. It measures and recommends, and moves rows only when
-  it's told to regroup.
-- **How is a day dropped once the blocks hold weeks?** The day no longer has blocks of its own, so
-  that week's blocks are read, and the other days' rows are kept. A whole week is still dropped
-  unread.
-- **What happens to a row whose combination has a damaged block?** If the row would go into that
-  block, the whole command fails, and it can be repeated once the block is dropped. If that block is
-  full, it isn't read, and the row goes to a sound one.
 - **Should a query that nobody reads hold up the others?** It keeps its lock until it has printed
   everything, and once a change is waiting for it, later queries wait too. So a script that runs a
   query for each row of another can hang for good if an insert arrives. Holding the output in memory
@@ -22,14 +8,9 @@
 - **Is a block that the disk can't read a damaged one?** No, since the error may pass. A query or a
   check stops there with 3, and doesn't name the block. If it were damage, they would go on to the
   other blocks, and the user could drop it.
-- **Should a deletion work on a disk with no room at all?** It doesn't, since it saves a new catalog
-  before it frees anything. The table would have to keep that much room in reserve.
 - **Should `day=A.. day=..B` mean the days between?** It means either, as any two terms for one
   column do, so if A is before B, a deletion removes every row. The alternative is to refuse terms
   that together name every value, as `day=..` is refused.
-- **Is a journal that has lost its end damaged?** That can't be told from a crash, so the lost steps
-  are taken again. Losing one step is harmless. After several, blocks that they had reused fail their
-  checksums. Telling the two apart would take a second record and a second sync for each step.
 
 ## Rules that must always hold
 1. Every row in a block belongs to that block's combination.
@@ -49,6 +30,12 @@
   waste that equals the limit meets it.
 - A table starts with each attribute's finest grain. Its columns, attributes, block size and waste
   limit can't be changed later.
+- Each attribute has a list of offered grains, finest first, and every mix of them is an offered
+  grouping. The finest is the one that's the fewest places down those lists in all. A tie goes to the
+  one that gives more combinations, and then to the one that keeps the earlier attributes finer.
+- If no offered grouping meets the limit, nothing is recommended, and nothing is regrouped unless
+  the user names a grouping.
+- The table never coarsens by itself. It moves rows to other buckets only when it's told to regroup.
 - The recommendation may be finer than the current grouping, if the table has filled up.
 - A week starts on Monday. The buckets of a width start at its multiples, so -1 is in -10..-1.
 - A table may hold the same row several times. There are no missing values, but a text may be empty.
@@ -63,9 +50,12 @@
   unless the table offers fewer grains.
 - Rows that are inserted during a regrouping go straight to the new grouping.
 - An insert reads a file as it goes, but holds all of a pipe's input in memory first.
+- Once the blocks hold weeks, dropping a day reads that week's blocks, and keeps the other days'
+  rows. A whole week is still dropped unread.
 - A block is never freed or counted unread if a term names a column that isn't an attribute.
 - A deletion from inside blocks, and a regrouping, need disk room for a copy of the rows that they
-  move in one commit. Every change needs room for a copy of the catalog.
+  move in one commit. Every change needs room for a copy of the catalog, so even a deletion fails
+  on a disk with no room at all.
 - A change that fails gives back the room that it took. If it's killed, the next change does.
 - Freed blocks are claimed again, lowest first, and those at the end of the file go back to the file
   system. A regrouping ends by closing the holes, even if it's to the grouping that the table has.
@@ -75,6 +65,10 @@
 - A damaged block fails each command that has to read it or add rows to it. A query first prints
   the matching rows of the sound blocks. Deleting by the block's combination drops it, along with
   that combination's other blocks, so query their rows first.
+- If a row would go into a damaged block, the whole command fails, and it can be repeated once the
+  block is dropped. If that block is full, it isn't read, and the row goes to a sound one.
+- A journal that has lost its end is taken for a crash, so the lost steps are taken again. Losing one
+  step is harmless. After several, blocks that they had reused fail their checksums.
 - No term can name a text that has a NUL. `blocks` and `check` print its term with a colon in place
   of `=`, which is refused, so leave it out and delete by the other attributes.
 - A table that has lost one of its two files is damaged, and every command fails until it's restored.
