@@ -19,6 +19,10 @@ pub fn failure(exit_code: Int, message: Str) -> CommandResult {
   CommandResult { exit_code, stderr: "blocktable: {message}\n" }
 }
 
+pub fn open_ranges_refusal(column: Str) -> CommandResult {
+  failure(1, "the open ranges of {column} leave no value out: a range is written NAME=LOW..HIGH")
+}
+
 pub fn with_table(create_command: Str, scene: fn()) {
   scenarios.run(main.main, autostart: false, () => {
     expect output(create_command) == ""

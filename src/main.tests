@@ -2,8 +2,8 @@
 import server/scenarios { CommandResult, read_file_bytes, run_command, write_file }
 import ./catalog { Catalog }
 import ./helpers {
-  create_defects, failure, flip_bit, header, lines_of, output, pages_size, rows_of, sample,
-  status_of, with_empty_table, with_sample_table, with_table_by_line,
+  create_defects, failure, flip_bit, header, lines_of, open_ranges_refusal, output, pages_size,
+  rows_of, sample, status_of, with_empty_table, with_sample_table, with_table, with_table_by_line,
 }
 
 test "a new table is empty, and has its finest grouping" with scenarios {
@@ -148,6 +148,44 @@ test "a deletion has to say which rows" with scenarios {
   with_sample_table(() => {
     expect run_command("t delete").exit_code == 2
     expect run_command("t delete day=..") == failure(1, "the range of day has no ends")
+  })
+}
+
+test "a range that's written as two open ones is refused, and deletes nothing" with scenarios {
+  with_sample_table(() => {
+    for command in ["delete", "query", "query --count"] {
+      expect run_command("t {command} day=2027-01-05.. day=..2027-01-06")
+        == open_ranges_refusal("day")
+    }
+
+    expect rows_of("t query") == lines_of(sample)
+  })
+}
+
+test "open ranges are refused only if they're of one column, and leave no value out"
+    with scenarios {
+  columns = "line:number day:date defect:text:16 size:number"
+  with_table("t create {columns} --by line --by day --by defect", () => {
+    _ = output(
+      "t insert",
+      """
+        line,day,defect,size
+        1,2027-02-01,dent,10
+        1,2027-02-02,dent,20
+        2,2027-02-03,chip,30
+        3,2027-02-04,dent,40
+        3,2027-02-05,chip,50
+        """,
+    )
+    expect run_command("t delete day=2027-02-02.. day=..2027-02-04") == open_ranges_refusal("day")
+    expect run_command("t delete size=..29 defect=dent size=30..") == open_ranges_refusal("size")
+    expect run_command("t query line=2 line=1.. line=..9223372036854775807")
+      == open_ranges_refusal("line")
+
+    expect output("t query day=2027-02-04.. day=..2027-02-02 --count") == "4\n"
+    expect output("t query line=2.. size=..30") == "line,day,defect,size\n2,2027-02-03,chip,30\n"
+    expect output("t query defect=a.. defect=..z --count") == "0\n"
+    expect output("t delete day=0001-01-01..") == "deleted 5 rows: 5 blocks freed unread, 0 read\n"
   })
 }
 
