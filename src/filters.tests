@@ -51,3 +51,52 @@ test "a term that can't be read is refused" {
   term = each("line", "shift=1", "line=", "line=x", "line=..", "line=2..1", "line=1..2..3")
   expect filter_of(term) fails Refusal { .. }
 }
+
+// These have neighbors, and gaps of one value, at both ends of the numbers and in the middle.
+const ends = [
+  Int.min_value(),
+  Int.min_value() + 1,
+  Int.min_value() + 2,
+  -1,
+  0,
+  1,
+  2,
+  Int.max_value() - 2,
+  Int.max_value() - 1,
+  Int.max_value(),
+]
+
+type End = Size where it < ends.size
+type Written = from(End) | up_to(End) | between(End, End) | defect
+type WrittenTerms = List<Written> where it.size <= 5
+
+fn Written.text(self) -> Text {
+  match self {
+    :from(low) => "line={ends[low]}.."
+    :up_to(high) => "line=..{ends[high]}"
+    :between(a, b) => "line={ends[min(a, b)]}..{ends[max(a, b)]}"
+    :defect => "defect=0.. defect=..0"
+  }
+}
+
+// Returns true if the first is NAME=A.. and the second NAME=..B, and each number meets one of them.
+fn leave_none_out(first: Written, second: Written) -> Bool {
+  (:from(low), :up_to(high)) = (first, second) else return false
+  i128(ends[low]) - ends[high] <= 1
+}
+
+test "terms are refused just when two open ranges leave no value out" (terms: WrittenTerms) {
+  words = terms.map(term => term.text()).join(" ")
+  if terms.any(first => terms.any(second => leave_none_out(first, second))) {
+    expect filter_of(words) fails Refusal { .. }
+  } else {
+    _ = filter_of(words)
+  }
+}
+
+test "no two open ranges that are accepted take in every row" {
+  terms = "line={each(ends)}.. line=..{each(ends)}"
+  filter = filter_of(terms) catch Refusal(_) { return }
+  near_ends = ends[..] + ends[1..].map(end => end - 1)
+  expect not near_ends.all(line => filter.matches(Row { values: [:number(line), :text([])] }))
+}

@@ -2,7 +2,7 @@
 // The model calls none of the engine's code.
 import time
 import server/scenarios { run_command }
-import ./helpers { lines_of, output, status_of, with_table }
+import ./helpers { lines_of, open_ranges_refusal, output, status_of, with_table }
 
 // With few values, records often share a combination.
 table Line  | number: Int {
@@ -62,10 +62,14 @@ fn Record.value(self, field: Field) -> Int {
 type Term =
   | line(Line)
   | lines_from(Line)
+  | lines_up_to(Line)
   | day(Day)
+  | days_from(Day)
   | days_up_to(Day)
   | defect(Defect)
   | panel(Panel)
+  | panels_from(Panel)
+  | panels_up_to(Panel)
   | lines_around(Line)
   | week_of(Day)
 
@@ -77,10 +81,14 @@ fn Term.text(self) -> Text {
   match self {
     :line(line) => "line={line.number}"
     :lines_from(line) => "line={line.number}.."
+    :lines_up_to(line) => "line=..{line.number}"
     :day(day) => "day={day.text}"
+    :days_from(day) => "day={day.text}.."
     :days_up_to(day) => "day=..{day.text}"
     :defect(defect) => "defect={defect}"
     :panel(panel) => "panel={panel}"
+    :panels_from(panel) => "panel={panel}.."
+    :panels_up_to(panel) => "panel=..{panel}"
     :lines_around(line) => [1, -1, 0].map(offset => "line={line.number + offset}").join(" ")
     :week_of(day) => List
       .filled_by(7, at => "day={time.Date.from_day_number(monday_of(day.number()) + at)}")
@@ -95,10 +103,14 @@ fn Term.values(self) -> Values {
   (field, low, high): (Field, Int, Int) = match self {
     :line(line) => (:line, line.number, line.number)
     :lines_from(line) => (:line, line.number, Int.max_value())
+    :lines_up_to(line) => (:line, Int.min_value(), line.number)
     :day(day) => (:day, day.number(), day.number())
+    :days_from(day) => (:day, day.number(), Int.max_value())
     :days_up_to(day) => (:day, Int.min_value(), day.number())
     :defect(defect) => (:defect, Int(defect), Int(defect))
     :panel(panel) => (:panel, panel, panel)
+    :panels_from(panel) => (:panel, panel, Int.max_value())
+    :panels_up_to(panel) => (:panel, Int.min_value(), panel)
     :lines_around(line) => (:line, line.number - 1, line.number + 1)
     :week_of(day) => (:day, monday_of(day.number()), monday_of(day.number()) + 6)
   }
@@ -113,6 +125,15 @@ fn is_named(named: [Values], field: Field, value: Int) -> Bool {
 fn matches(terms: [Term], record: Record) -> Bool {
   named = terms.map(term => term.values())
   named.all(values => is_named(named, values.field, record.value(values.field)))
+}
+
+// The column that has both NAME=A.. and NAME=..B with A at most B + 1. A command has too few terms
+// for there to be two.
+fn refused_field(terms: [Term]) -> Field? {
+  named = terms.map(term => term.values())
+  starts = named.filter(values => values.high == Int.max_value())
+  ends = named.filter(values => values.low == Int.min_value())
+  starts.first_where(a => ends.any(b => a.field == b.field and a.low <= b.high + 1))?.field
 }
 
 fn words(terms: [Term]) -> Text { terms.map(term => term.text()).join(" ") }
@@ -264,6 +285,11 @@ fn Model.act(edit self, action: Action) {
 }
 
 fn Model.delete(edit self, terms: [Term]) {
+  if refused_field(terms) is some(field) {
+    expect run_command("t delete {words(terms)}") == open_ranges_refusal(field.name)
+    return
+  }
+
   shares = listed_blocks().map(block => block.share_named(terms))
   rows = @records.count(record => matches(terms, record)).with_noun("row", "rows")
   unread = shares.count(share => share is :everything).with_noun("block", "blocks")
@@ -311,6 +337,14 @@ fn Model.expect_advice_followed(self, limit: Limit) {
 }
 
 fn Model.expect_answers(self, terms: [Term]) {
+  if refused_field(terms) is some(field) {
+    for options in ["", "--count"] {
+      expect run_command("t query {words(terms)} {options}") == open_ranges_refusal(field.name)
+    }
+
+    return
+  }
+
   expected = @records.filter(record => matches(terms, record)).map(record => record.text())
   printed =
     output("t query {words(terms)}").strip_prefix(header) else panic("a query prints the header")
