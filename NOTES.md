@@ -8,9 +8,6 @@
 - **Is a block that the disk can't read a damaged one?** No, since the error may pass. A query or a
   check stops there with 3, and doesn't name the block. If it were damage, they would go on to the
   other blocks, and the user could drop it.
-- **Should `day=A.. day=..B` mean the days between?** It means either, as any two terms for one
-  column do, so if A is before B, a deletion removes every row. The alternative is to refuse terms
-  that together name every value, as `day=..` is refused.
 
 ## Rules that must always hold
 1. Every row in a block belongs to that block's combination.
@@ -19,7 +16,7 @@
 4. A change that was reported done is never lost. An insert or a deletion that's cut short happens
    whole or not at all, and a regrouping that's cut short can be carried on.
 5. A deletion removes the rows that I named and no others. Blocks that hold only such rows by their
-   combination, as a day's do, are freed without being read.
+   combination, as a day's do, are freed without being read. A refused deletion removes nothing.
 6. The recommendation is the finest offered grouping that meets the waste limit, and regrouping to
    it leaves just the waste that was promised.
 7. Damaged files are reported, and never passed off as rows.

@@ -52,7 +52,8 @@ A table is a folder, here `defects`:
   year, and a number only the width 1. A text is always grouped by its exact value.
 - A **term** is `NAME=VALUE`, or for a number or a date `NAME=LOW..HIGH`, where either end may be
   left out. A row has to meet one term for each column that's named, so `line=1 line=4 defect=dent`
-  finds the dents of two lines.
+  finds the dents of two lines. Likewise `line=7.. line=..3` finds every line but 4 to 6. Two such
+  open ranges are refused if they leave no value out, as `line=3.. line=..7` do: write `line=3..7`.
 - The **exit code** is 1 if the request is refused or no grouping meets the limit, 2 for a wrong
   option, 3 if a file can't be read or written, and 4 if the table is damaged. A change that's
   saved exits with 0 even if its report can't be printed, and then the report goes to standard error.
@@ -84,8 +85,11 @@ Proved, of blocks and indexes:
   blocks just once. Reading the terms, picking out a block's rows, and `--count` are only tested.
 - A block counts as covered just when each named column is an attribute, and its terms, alone or
   together, name every value of the block's bucket.
+- Among a column's terms, a pair `A..` and `..B` is found just when A is at most B + 1. That the
+  command is then refused is only tested.
 
 Proved, of changes:
+- A deletion that's refused never starts to remove rows.
 - A regrouping's step adds again each row of the blocks that it gives up, just once, and no other
   row.
 - A deletion visits each block that may hold a matching row. It drops the block without a read if

@@ -28,33 +28,73 @@ pub data Filter { conditions: List<Condition> = [] }
 // Reads terms such as "defect=dent", "line=1..4" and "day=..2027-01-31". Terms about the same
 // column are choices of one condition.
 pub fn Filter.parse(terms: [Text], definition: Definition) -> Filter {
-  var choices = Map<Size, List<Span>>()
+  var choices = Map<Size, List<Choice>>()
   for term in terms {
     (name, some(wanted)) = term.cut('=') else fail refusal("{term}: expected NAME=VALUE")
     column = definition.column_named(name)
-    choices.get_or_insert(column, []).push(parse_span(wanted, definition.columns[column]))
+    choices.get_or_insert(column, []).push(Choice.parse(wanted, definition.columns[column]))
   }
 
-  Filter { conditions: choices.map((column, spans) => Condition(column, spans)) }
+  var conditions = List<Condition>()
+  for column, written in choices {
+    // Whoever writes "day=A.. day=..B" means the days between, and mustn't lose all the others.
+    if open_ranges_meet(written) {
+      name = definition.columns[column].name
+      fail refusal(
+        "the open ranges of {name} leave no value out: a range is written NAME=LOW..HIGH"
+      )
+    }
+
+    conditions.push(Condition(column, written.map(choice => choice.span())))
+  }
+
+  Filter { conditions }
 }
 
-fn parse_span(text: Str, column: Column) -> Span {
-  if column.kind is :text(_) { return :text(text) }
+// A term as it was written, since a range that spells out both of its ends is never an open one.
+type Choice = closed(Span) | from(Int) | up_to(Int)
+
+fn Choice.parse(text: Str, column: Column) -> Choice {
+  if column.kind is :text(_) { return :closed(:text(text)) }
 
   (from, some(to)) = text.cut_text("..") else {
     number = column.parse_number(text)
-    return :range(number, number)
+    return :closed(:range(number, number))
   }
 
   // A script's empty variables mustn't turn a deletion of some days into one of them all.
   if from.is_empty() and to.is_empty() { fail refusal("the range of {column.name} has no ends") }
-  low = if from.is_empty() { Int.min_value() } else { column.parse_number(from) }
-  high = if to.is_empty() { Int.max_value() } else { column.parse_number(to) }
+  if from.is_empty() { return :up_to(column.parse_number(to)) }
+  if to.is_empty() { return :from(column.parse_number(from)) }
+
+  low = column.parse_number(from)
+  high = column.parse_number(to)
   if low > high {
     fail refusal("the range of {column.name} ends before it starts")
   }
 
-  :range(low, high)
+  :closed(:range(low, high))
+}
+
+fn Choice.span(self) -> Span {
+  match self {
+    :closed(span) => span
+    :from(low) => :range(low, Int.max_value())
+    :up_to(high) => :range(Int.min_value(), high)
+  }
+}
+
+// Returns true if a range with no end and one with no start leave no value between them out.
+fn open_ranges_meet(choices: [Choice]) -> Bool {
+  claim result == any first in choices {
+    any second in choices {
+      first is :from(low) and second is :up_to(high) and low <= high + 1
+    }
+  }
+
+  lows = choices.filter_map(choice => if choice is :from(low) { low } else { none })
+  highs = choices.filter_map(choice => if choice is :up_to(high) { high } else { none })
+  lows.min() is some(low) and highs.max() is some(high) and i128(low) - high <= 1
 }
 
 pub fn Condition.overlaps(self, span: Span) -> Bool {

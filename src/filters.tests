@@ -34,7 +34,8 @@ test verdict {
   "line=11.."                           => (true, false)
   "line=20.. line=..9"                  => (false, false)
   "line=10..19 defect=dent"             => (true, false)
-  "line=15.. line=..14"                 => (true, true)
+  "line=15.. line=0..14"                => (true, true)
+  "line=15..99 line=..14"               => (true, true)
   "line=16.. line=..14"                 => (true, false)
   "line=19 line=11..18 line=12 line=10" => (true, true)
   "line=10..18 line=20"                 => (true, false)

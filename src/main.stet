@@ -134,6 +134,9 @@ fn print_rows(opened: Store, filter: Filter) -> Tally {
 }
 
 fn delete(folder: Path, terms: [Text]) -> Text {
+  // A deletion that's refused removes nothing.
+  claim if fails Refusal(_) { deletion.delete never called }
+
   var writer = Writer.open(folder)
   filter = Filter.parse(terms, writer.store.catalog.definition)
   reports.deletion(deletion.delete(edit writer, filter))
