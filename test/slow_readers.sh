@@ -1,0 +1,52 @@
+#!/bin/sh
+# Leaves the output of commands unread in real pipes, and expects other commands to go on.
+set -eu
+
+expect() {
+  [ "$1" = "$2" ] || { echo "expected '$2', but got '$1'"; exit 1; }
+}
+
+# Runs a command that has nobody to wait for.
+promptly() {
+  timeout 20 "$PROGRAM" "$@" || { echo "'$*' ended with $?, where 124 means held up" >&2; exit 1; }
+}
+
+# Both the rows and the list of their 3,000 blocks are more than a pipe holds.
+awk 'BEGIN {
+  print "line,day,defect"
+  for (n = 0; n < 18000; n++) printf "%d,2026-%02d-%02d,dent\n", n / 360, n / 20 % 3 + 1, n % 20 + 1
+}' > rows.csv
+
+new_table() {
+  rm -rf t
+  "$PROGRAM" t create line:number day:date defect:text:12 --by line --by day --block-pages 1
+  "$PROGRAM" t insert rows.csv > /dev/null
+}
+
+# A pager reads one line. The rest is still the table as it was then, whatever is changed meanwhile.
+mkfifo pager
+for question in query blocks; do
+  new_table
+  "$PROGRAM" t $question > before
+  "$PROGRAM" t $question > pager &
+  {
+    IFS= read -r first_line
+    promptly t insert rows.csv > /dev/null
+    expect "$(promptly t query --count)" 36000
+    promptly t delete day=2026-03-01.. > /dev/null
+    promptly t regroup --to day:month > /dev/null
+    { echo "$first_line"; cat; } | cmp - before
+  } < pager
+  wait $!
+done
+
+# A script runs a deletion for the rows of a query, as it reads them.
+new_table
+"$PROGRAM" t query | {
+  read -r header
+  while IFS=, read -r line day defect; do
+    [ "$line" = "${deleted:-}" ] || promptly t delete "line=$line" > /dev/null
+    deleted=$line
+  done
+}
+expect "$("$PROGRAM" t query --count)" 0
