@@ -108,12 +108,13 @@ fn insert(folder: Path, edit input: csv_rows.Input) -> Text {
 }
 
 fn query(folder: Path, terms: [Text], options: Query) {
-  opened = Store.open_to_read(folder)
-  filter = Filter.parse(terms, opened.catalog.definition)
-  tally = if options.count { print_count(opened, filter) } else { print_rows(opened, filter) }
-  if options.explain {
-    io.print_error("read {tally.blocks_read} of {opened.catalog.map.blocks.size} blocks")
-  }
+  store.read(folder, opened => {
+    filter = Filter.parse(terms, opened.catalog.definition)
+    tally = if options.count { print_count(opened, filter) } else { print_rows(opened, filter) }
+    if options.explain {
+      io.print_error("read {tally.blocks_read} of {opened.catalog.map.blocks.size} blocks")
+    }
+  })
 }
 
 fn print_count(opened: Store, filter: Filter) -> Tally {
@@ -143,12 +144,13 @@ fn delete(folder: Path, terms: [Text]) -> Text {
 }
 
 fn advise(folder: Path, options: Advise) {
-  opened = Store.open_to_read(folder)
-  limit = options.waste_limit else opened.catalog.definition.waste_limit
-  forecasts = advice.forecasts(opened)
-  best = advice.recommend(forecasts, limit)
-  print_line(reports.advice(opened.catalog, forecasts, best))
-  if best is none { fail advice.nothing_meets(limit) }
+  store.read(folder, opened => {
+    limit = options.waste_limit else opened.catalog.definition.waste_limit
+    forecasts = advice.forecasts(opened)
+    best = advice.recommend(forecasts, limit)
+    print_line(reports.advice(opened.catalog, forecasts, best))
+    if best is none { fail advice.nothing_meets(limit) }
+  })
 }
 
 fn regroup(folder: Path, options: Regroup) -> Text {
@@ -173,7 +175,7 @@ fn new_grouping(opened: Store, options: Regroup) -> Grouping? {
 }
 
 fn check(folder: Path) {
-  faults = audit.faults(Store.open_to_read(folder))
+  faults = store.read(folder, audit.faults)
   for fault in faults { print_line(fault) }
   if not faults.is_empty() {
     fail damage("{faults.size.with_noun("block is", "blocks are")} at fault")
@@ -208,11 +210,11 @@ fn run(folder: Path, command: Command) {
     }
     :query(terms, options) => query(folder, terms, options)
     :delete(terms) => change(folder, () => delete(folder, terms))
-    :blocks => print_line(reports.blocks(Store.open_to_read(folder).catalog))
+    :blocks => store.read(folder, opened => print_line(reports.blocks(opened.catalog)))
     :advise(options) => advise(folder, options)
     :regroup(options) => change(folder, () => regroup(folder, options))
     :check => check(folder)
-    :status => print_line(reports.status(Store.open_to_read(folder).catalog))
+    :status => store.read(folder, opened => print_line(reports.status(opened.catalog)))
   }
 }
 

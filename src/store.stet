@@ -45,8 +45,17 @@ pub fn create(folder: Path, take definition: Definition) {
   io.save("{folder}/catalog", catalog.next_checkpoint())
 }
 
+// Shows `look` the table as it is at one moment. Changes wait meanwhile, so `look` returns what
+// there is to print, and nobody has to wait for whoever reads that.
+pub fn read<T: Owned, E>(folder: Path, look: fn(Store) -> T fails E) -> T {
+  claim never uses Stdout
+  claim never uses Log except [take_turn]
+
+  look(Store.open_to_read(folder))
+}
+
 // The table can't change until the result is dropped.
-pub fn Store.open_to_read(folder: Path) -> Store {
+fn Store.open_to_read(folder: Path) -> Store {
   require_table(folder)
   file = io.open("{folder}/pages")
   take_turn(folder, file, shared: true)

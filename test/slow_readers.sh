@@ -50,3 +50,32 @@ new_table
   done
 }
 expect "$("$PROGRAM" t query --count)" 0
+
+# Nothing that's written to this pipe is read, so even the shortest answer waits.
+mkfifo full
+fill_pipe() {
+  exec 3<> full
+  dd if=/dev/zero of=full bs=4096 oflag=nonblock 2> /dev/null || true
+}
+
+close_pipe() {
+  exec 3>&-
+  wait
+}
+
+# Whatever is printed, on either stream, and whether it's an answer, a refusal or damage.
+for state in sound damaged; do
+  new_table
+  [ $state = sound ] || printf x | dd of=t/pages conv=notrunc 2> /dev/null
+  fill_pipe
+  for question in query 'query line=0 --explain' 'query defect=dent --count --explain' \
+    'query shift=1' blocks check status advise 'advise --waste-limit 0'; do
+    "$PROGRAM" t $question > full 2> /dev/null 3>&- &
+    "$PROGRAM" t $question > /dev/null 2> full 3>&- &
+  done
+
+  sleep 2
+  promptly t delete line=49 > /dev/null
+  expect "$(promptly t query --count)" 17640
+  close_pipe
+done
