@@ -1,10 +1,6 @@
 # Notes
 
 ## Open questions about the spec
-- **Should a query that nobody reads hold up the others?** It keeps its lock until it has printed
-  everything, and once a change is waiting for it, later queries wait too. So a script that runs a
-  query for each row of another can hang for good if an insert arrives. Holding the output in memory
-  or a file would end that, at the cost of room. For now, send the first query to a file.
 - **Is a block that the disk can't read a damaged one?** No, since the error may pass. A query or a
   check stops there with 3, and doesn't name the block. If it were damage, they would go on to the
   other blocks, and the user could drop it.
@@ -12,7 +8,8 @@
 ## Rules that must always hold
 1. Every row in a block belongs to that block's combination.
 2. Every index agrees with the blocks, also after a crash.
-3. A query gives me each matching row once and no other row, even during a regrouping.
+3. A query gives me each row that matched at one moment, once, and no other row, even during a
+   regrouping and however slowly I read. Nobody waits for my reading.
 4. A change that was reported done is never lost. An insert or a deletion that's cut short happens
    whole or not at all, and a regrouping that's cut short can be carried on.
 5. A deletion removes the rows that I named and no others. Blocks that hold only such rows by their
@@ -40,8 +37,8 @@
   no lines at all inserts no rows, and succeeds.
 - A query's rows come in no set order, and texts are compared byte for byte.
 - A row has to fit in a page. A page has at most 1 MiB, a block 1,024 pages, and a text 65,535 bytes.
-- Queries run side by side. A change waits for those that are running, even one whose output isn't
-  being read. A regrouping lets a waiting command in after each step.
+- Queries run side by side. A change waits while they work out their answers, but not while they
+  print them. A regrouping lets a waiting command in after each step.
 - If two regroupings run at once, both finish with the grouping that was chosen last.
 - The advice lists every mix of grains, so each further date attribute makes it five times as long,
   unless the table offers fewer grains.

@@ -69,6 +69,12 @@ doesn't spoil the bytes beside it. If one does, the block fails its checksum.
 With 10 million rows in 58,400 blocks, on one machine, the insert took 15 s and 100 MB of memory, a
 slice or a dropped day 0.1 s, the advice 0.3 s, and the regrouping 6 s.
 
+`query`, `blocks`, `check`, `status` and `advise` work out their whole answer in memory, and let go
+of the table before they print it. So a slow reader holds up nobody, and gets the table as it was at
+one moment. They need no room on the disk. The price is that the first row comes only once the last
+is found, and that the answer takes about its own size in memory, or up to twice that as it grows.
+Printing all of 10 million rows, which is 280 MB, took 310 MB, and the first came after 1.1 s.
+
 ## What's proved, and what isn't
 
 Proved, of blocks and indexes:
@@ -87,6 +93,8 @@ Proved, of blocks and indexes:
   together, name every value of the block's bucket.
 - Among a column's terms, a pair `A..` and `..B` is found just when A is at most B + 1. That the
   command is then refused is only tested.
+- While `query`, `blocks`, `check`, `status` or `advise` looks at the table, it prints nothing and
+  writes no file. That leaves out taking the lock, and that it's then released is only tested.
 
 Proved, of changes:
 - A deletion that's refused never starts to remove rows.
@@ -132,6 +140,7 @@ Only tested:
 - A change that runs out of disk gives back the room that it took, and cuts off no block that would
   come back if the journal's last step were lost.
 - Commands that run at the same time, even beside two regroupings, see each row once.
+- Output that's left unread in a pipe, on either stream, holds up no other command.
 - A dropped day's blocks aren't read, and nor are a week's that's named day by day.
 - The terms that `blocks` and `check` print name that block, whatever its texts are.
 - Whichever byte of `pages` is changed, a query prints just the rows of the sound blocks.

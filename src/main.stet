@@ -108,30 +108,43 @@ fn insert(folder: Path, edit input: csv_rows.Input) -> Text {
 }
 
 fn query(folder: Path, terms: [Text], options: Query) {
+  var answer = "", explanation = ""
+  io.with_stdout(print => {
+    explanation = add_answer(edit answer, folder, terms, options) catch failure {
+      print(answer)  // It has the rows of the sound blocks.
+      fail failure
+    }
+
+    print(answer)
+  })
+
+  if options.explain { io.print_error(explanation) }
+}
+
+// Returns what --explain says.
+fn add_answer(edit answer: Text, folder: Path, terms: [Text], options: Query) -> Text {
   store.read(folder, opened => {
     filter = Filter.parse(terms, opened.catalog.definition)
-    tally = if options.count { print_count(opened, filter) } else { print_rows(opened, filter) }
-    if options.explain {
-      io.print_error("read {tally.blocks_read} of {opened.catalog.map.blocks.size} blocks")
+    tally = if options.count {
+      add_count(edit answer, opened, filter)
+    } else {
+      add_rows(edit answer, opened, filter)
     }
+
+    "read {tally.blocks_read} of {opened.catalog.map.blocks.size} blocks"
   })
 }
 
-fn print_count(opened: Store, filter: Filter) -> Tally {
+fn add_count(edit answer: Text, opened: Store, filter: Filter) -> Tally {
   tally = queries.count(opened, filter)
-  print_line("{tally.rows}")
+  answer.add("{tally.rows}\n")
   tally
 }
 
-fn print_rows(opened: Store, filter: Filter) -> Tally {
+fn add_rows(edit answer: Text, opened: Store, filter: Filter) -> Tally {
   columns = opened.catalog.definition.columns
-  var tally = Tally {}
-  io.with_stdout(print => {
-    print(csv_rows.header_line(columns))
-    tally = queries.each_match(opened, filter, row => print(csv_rows.row_line(row, columns)))
-  })
-
-  tally
+  answer.add(csv_rows.header_line(columns))
+  queries.each_match(opened, filter, row => answer.add(csv_rows.row_line(row, columns)))
 }
 
 fn delete(folder: Path, terms: [Text]) -> Text {
@@ -144,13 +157,15 @@ fn delete(folder: Path, terms: [Text]) -> Text {
 }
 
 fn advise(folder: Path, options: Advise) {
-  store.read(folder, opened => {
+  (answer, limit, best) = store.read(folder, opened => {
     limit = options.waste_limit else opened.catalog.definition.waste_limit
     forecasts = advice.forecasts(opened)
     best = advice.recommend(forecasts, limit)
-    print_line(reports.advice(opened.catalog, forecasts, best))
-    if best is none { fail advice.nothing_meets(limit) }
+    (reports.advice(opened.catalog, forecasts, best), limit, best)
   })
+
+  print_line(answer)
+  if best is none { fail advice.nothing_meets(limit) }
 }
 
 fn regroup(folder: Path, options: Regroup) -> Text {
@@ -210,11 +225,11 @@ fn run(folder: Path, command: Command) {
     }
     :query(terms, options) => query(folder, terms, options)
     :delete(terms) => change(folder, () => delete(folder, terms))
-    :blocks => store.read(folder, opened => print_line(reports.blocks(opened.catalog)))
+    :blocks => print_line(store.read(folder, opened => reports.blocks(opened.catalog)))
     :advise(options) => advise(folder, options)
     :regroup(options) => change(folder, () => regroup(folder, options))
     :check => check(folder)
-    :status => store.read(folder, opened => print_line(reports.status(opened.catalog)))
+    :status => print_line(store.read(folder, opened => reports.status(opened.catalog)))
   }
 }
 

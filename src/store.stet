@@ -51,6 +51,9 @@ pub fn read<T: Owned, E>(folder: Path, look: fn(Store) -> T fails E) -> T {
   claim never uses Stdout
   claim never uses Log except [take_turn]
 
+  // It needs no room on the disk, and leaves no file behind.
+  claim never uses files except [files.read, take_turn]
+
   look(Store.open_to_read(folder))
 }
 

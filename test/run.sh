@@ -43,9 +43,13 @@ done
 for question in query 'query --count' status blocks advise check; do
   expect_exit 3 to_full_disk $question
 done
+{ "$PROGRAM" defects query || echo $? > code; } | head -n 1 > /dev/null
+expect "$(cat code)" 141
 
 expect_exit 1 "$PROGRAM" missing status
 expect_exit 2 "$PROGRAM" defects frobnicate
 expect_exit 3 "$PROGRAM" defects insert missing.csv
 : > defects/pages
 expect_exit 4 "$PROGRAM" defects check
+expect_exit 3 to_full_disk check
+expect_exit 4 to_full_disk query

@@ -40,6 +40,14 @@ for question in query blocks; do
   wait $!
 done
 
+# The rows of the sound blocks wait for their reader too, and the failure comes after them.
+new_table
+printf x | dd of=t/pages conv=notrunc 2> /dev/null
+{ "$PROGRAM" t query 2>&1 || echo "exit $?"; } | { sleep 3; cat; } > rescued
+expect "$(grep -c ',dent$' rescued)" 17994
+expect "$(tail -n 2 rescued)" 'blocktable: the table is damaged: block 0 fails its checksum
+exit 4'
+
 # A script runs a deletion for the rows of a query, as it reads them.
 new_table
 "$PROGRAM" t query | {
