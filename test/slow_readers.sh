@@ -87,3 +87,17 @@ for state in sound damaged; do
   expect "$(promptly t query --count)" 17640
   close_pipe
 done
+
+# A command that has waited 10 s for a long change says so, and that mustn't hold up the others.
+new_table
+"$PROGRAM" u create line:number --by line
+fill_pipe
+flock t/pages flock u/pages sh -c ': > locked; sleep 13' 3>&- &
+change=$!
+until [ -e locked ]; do sleep 0.1; done
+"$PROGRAM" t query > /dev/null 2> full 3>&- &
+expect "$("$PROGRAM" u query --count 2> notice)" 0
+grep -q '^waiting for the lock on u/pages: end the run that has it' notice
+wait $change
+promptly t delete line=49 > /dev/null
+close_pipe
