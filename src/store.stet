@@ -105,9 +105,22 @@ fn require_table(folder: Path) {
   }
 }
 
+// A wait with no limit would print this notice by itself, while holding the turnstile. If nobody
+// read standard error, that would keep every other command out.
+fn take_turn(folder: Path, pages: io.File, shared: Bool) {
+  claim if succeeds { io.File.lock(shared: shared) returned _ }
+
+  var wait = 10s
+  while not try_turn(folder, pages, shared, wait) {
+    Log.line("waiting for the lock on {system.unquoted_line(pages.name)}: end the run that has it")
+    wait = 24h
+  }
+}
+
 // Locks aren't given out in order, so whoever is waiting for one holds the folder's lock as a
 // turnstile. Without it, a stream of queries could keep a change out for good, or the reverse.
-fn take_turn(folder: Path, pages: io.File, shared: Bool) {
+fn try_turn(folder: Path, pages: io.File, shared: Bool, wait: Duration) -> Bool {
   _turnstile = io.lock("{folder}/")
-  pages.lock(shared: shared)
+  pages.lock(wait, shared) catch io.Error { reason: :busy, .. } { return false }
+  true
 }
