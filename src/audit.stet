@@ -7,6 +7,9 @@ import ./store { Store }
 // Returns a line for each block that's at fault. It gives the block's combination, since deleting
 // by that drops the block unread, and so is the way to be rid of it.
 pub fn faults(store: Store) -> List<Text> {
+  // Whatever fails, it tries every block.
+  claim every id, _ in store.catalog.map.blocks { Store.read_block(_, id) called }
+
   store.catalog.map.ids().filter_map(id => {
     fault = try fault_in(store, id)
     combination = store.catalog.map.blocks[id].combination

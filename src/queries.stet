@@ -9,8 +9,13 @@ pub data Tally { rows: Size = 0, blocks_read: Size = 0 }
 
 // Goes on past a damaged block, and fails at the end, so that no row of a sound block is out of
 // reach.
-pub fn each_match<E>(store: Store, filter: Filter, visit: fn(Row) fails E) -> Tally {
-  // It reads each block that may hold a matching row, and none twice.
+pub fn each_match(store: Store, filter: Filter, visit: fn(Row)) -> Tally {
+  // Whatever fails, it tries each block that may hold a matching row.
+  claim every id, block in store.catalog.map.blocks {
+    if filter.may_match(block.combination) { Store.read_block(_, id) called }
+  } except [visit]
+
+  // It only succeeds if it has read them all, and it reads none twice.
   claim if succeeds {
     every id, block in store.catalog.map.blocks {
       if filter.may_match(block.combination) { Store.read_block(_, id) returned _ }
