@@ -1,9 +1,7 @@
 # Notes
 
 ## Open questions about the spec
-- **Is a block that the disk can't read a damaged one?** No, since the error may pass. A query or a
-  check stops there with 3, and doesn't name the block. If it were damage, they would go on to the
-  other blocks, and the user could drop it.
+None.
 
 ## Rules that must always hold
 1. Every row in a block belongs to that block's combination.
@@ -16,7 +14,8 @@
    combination, as a day's do, are freed without being read. A refused deletion removes nothing.
 6. The recommendation is the finest offered grouping that meets the waste limit, and regrouping to
    it leaves just the waste that was promised.
-7. Damaged files are reported, and never passed off as rows.
+7. Damaged files are reported, and never passed off as rows. An answer that lacks a block's rows
+   never exits with 0.
 
 ## Other rules
 - Waste is the share of the row slots in claimed blocks that hold no row. Free blocks, the padding
@@ -60,6 +59,10 @@
 - A damaged block fails each command that has to read it or add rows to it. A query first prints
   the matching rows of the sound blocks. Deleting by the block's combination drops it, along with
   that combination's other blocks, so query their rows first.
+- A block that the disk can't read isn't damaged, since the error may pass. A query or a check goes
+  on past it too, and exits with 3, or with 4 if it also met a damaged block. A query names the first
+  block of each kind, and with `--count` prints no number. Other commands stop there with 3. Deleting
+  by the block's combination drops it unread.
 - If a row would go into a damaged block, the whole command fails, and it can be repeated once the
   block is dropped. If that block is full, it isn't read, and the row goes to a sound one.
 - A journal that has lost its end is taken for a crash, so the lost steps are taken again. Losing one

@@ -44,7 +44,7 @@ A table is a folder, here `defects`:
 | `status`, `blocks` | Show the grouping and the waste, and each block's combination, as terms that are quoted for a shell |
 | `advise` | Forecasts each offered grouping, and recommends one. It takes `--waste-limit` |
 | `regroup` | Carries on an unfinished regrouping, or else starts the recommended one. `--to day:week` or `--waste-limit` chooses anew, `--step-size` (64 blocks) sizes a step, and `--steps N` pauses after N |
-| `check` | Reads every block, and names those that are damaged |
+| `check` | Reads every block, and names those that are damaged or can't be read, with the terms that drop them |
 
 - A **column** is `NAME:number` (a 64-bit whole number), `NAME:date` or `NAME:text:BYTES`.
 - An **attribute** is a column's name, and may list the grains that it offers, finest first, as in
@@ -89,6 +89,9 @@ Proved, of blocks and indexes:
   As long as rows belong to their blocks, a skipped block has no matching row, and one that's
   counted or dropped unread has only matching rows. A query that prints rows reads each of those
   blocks just once. Reading the terms, picking out a block's rows, and `--count` are only tested.
+- A query that prints rows tries each of those blocks, and a check tries every block, whichever of
+  them are damaged or can't be read. Neither they nor `--count` exit with 0 if a block that they
+  tried was. Their messages, and whether they exit with 3 or 4, are only tested.
 - A block counts as covered just when each named column is an attribute, and its terms, alone or
   together, name every value of the block's bucket.
 - Among a column's terms, a pair `A..` and `..B` is found just when A is at most B + 1. That the
@@ -144,3 +147,5 @@ Only tested:
 - A dropped day's blocks aren't read, and nor are a week's that's named day by day.
 - The terms that `blocks` and `check` print name that block, whatever its texts are.
 - Whichever byte of `pages` is changed, a query prints just the rows of the sound blocks.
+- Whichever blocks can't be read, a query prints the rows of the sound ones, a check names the
+  others, and deleting what it names leaves a sound table.

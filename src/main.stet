@@ -3,12 +3,12 @@ import cli
 import io
 import system
 import ./advice
-import ./audit
+import ./audit { Audit }
 import ./csv_rows
 import ./definition { Definition, Grouping, PageCount, PageSize, Percent }
 import ./deletion
 import ./filters { Filter }
-import ./problems { Damage, Refusal, Unconfirmed, damage }
+import ./problems { Damage, Refusal, Unconfirmed, Unreadable }
 import ./queries { Tally }
 import ./regrouping { StepSize }
 import ./reports
@@ -53,7 +53,7 @@ type Command =
   | blocks  // list the blocks in use
   | advise(Advise)  // recommend the finest offered grouping that meets the waste limit
   | regroup(Regroup)  // carry on a regrouping, or else start the recommended one
-  | check  // read every block, and report those that are damaged
+  | check  // read every block, and report those that are damaged or unreadable
 
 type Words = List<Text> where it.size > 0
 
@@ -108,6 +108,8 @@ fn insert(folder: Path, edit input: csv_rows.Input) -> Text {
 }
 
 fn query(folder: Path, terms: [Text], options: Query) {
+  claim if succeeds { Store.read_block never failed }
+
   var answer = "", explanation = ""
   io.with_stdout(print => {
     explanation = add_answer(edit answer, folder, terms, options) catch failure {
@@ -190,12 +192,11 @@ fn new_grouping(opened: Store, options: Regroup) -> Grouping? {
 }
 
 fn check(folder: Path) {
-  faults = store.read(folder, audit.faults)
-  for fault in faults { print_line(fault) }
-  if not faults.is_empty() {
-    fail damage("{faults.size.with_noun("block is", "blocks are")} at fault")
-  }
+  claim if succeeds { Store.read_block never failed }
 
+  audit = store.read(folder, Audit.of)
+  for line in audit.lines { print_line(line) }
+  audit.summary().require_none()
   print_line("ok")
 }
 
@@ -238,11 +239,15 @@ fn report(exit_code: u8, message: Str) -> u8 {
 }
 
 pub fn main() -> u8 {
+  // With the claims on those two, an answer that lacks a block's rows never exits with 0.
+  claim if result == 0 { query never failed and check never failed }
+
   options = cli.read<Options>("blocktable") catch e { return cli.report(e) }
   run(options.folder.path(), options.command) catch failure {
     return match failure {
       Refusal(refusal) => report(1, refusal.message)
       io.Error(error) => report(3, error.unquoted())
+      Unreadable(blocks) => report(3, blocks.message)
       Unconfirmed(change) => report(3, "the change may not be saved: {change.cause.unquoted()}")
       Damage(found) => report(4, "the table is damaged: {found.message}")
     }
