@@ -38,6 +38,7 @@ None.
 - A row has to fit in a page. A page has at most 1 MiB, a block 1,024 pages, and a text 65,535 bytes.
 - Queries run side by side. A change waits while they work out their answers, but not while they
   print them. A regrouping lets a waiting command in after each step.
+- A change whose disk fails may warn of that on standard error while it still has the table.
 - A command that has waited 10 s for the table says so on standard error, and goes on waiting.
 - If two regroupings run at once, both finish with the grouping that was chosen last.
 - The advice lists every mix of grains, so each further date attribute makes it five times as long,

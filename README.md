@@ -73,7 +73,7 @@ slice or a dropped day 0.1 s, the advice 0.3 s, and the regrouping 6 s.
 of the table before they print it. So a slow reader holds up nobody, and gets the table as it was at
 one moment. They need no room on the disk. The price is that the first row comes only once the last
 is found, and that the answer takes about its own size in memory, or up to twice that as it grows.
-Printing all of 10 million rows, which is 280 MB, took 310 MB, and the first came after 1.1 s.
+Printing 10 million rows, or 280 MB, took 310 MB of memory, and the first came after 1.2 s.
 
 ## What's proved, and what isn't
 
@@ -90,8 +90,8 @@ Proved, of blocks and indexes:
   counted or dropped unread has only matching rows. A query that prints rows reads each of those
   blocks just once. Reading the terms, picking out a block's rows, and `--count` are only tested.
 - A query that prints rows tries each of those blocks, and a check tries every block, whichever of
-  them are damaged or can't be read. Neither they nor `--count` exit with 0 if a block that they
-  tried was. Their messages, and whether they exit with 3 or 4, are only tested.
+  them are damaged or can't be read. Neither they nor `--count` exit with 0 once a block couldn't be
+  read or has failed its checksum. What they print, and the choice of 3 or 4, are only tested.
 - A block counts as covered just when each named column is an attribute, and its terms, alone or
   together, name every value of the block's bucket.
 - Among a column's terms, a pair `A..` and `..B` is found just when A is at most B + 1. That the
@@ -143,7 +143,8 @@ Only tested:
 - A change that runs out of disk gives back the room that it took, and cuts off no block that would
   come back if the journal's last step were lost.
 - Commands that run at the same time, even beside two regroupings, see each row once.
-- Output that's left unread in a pipe, on either stream, holds up no other command.
+- If the output of `query`, `blocks`, `check`, `status` or `advise` is left unread in a pipe, on
+  either stream, no other command is held up.
 - A dropped day's blocks aren't read, and nor are a week's that's named day by day.
 - The terms that `blocks` and `check` print name that block, whatever its texts are.
 - Whichever byte of `pages` is changed, a query prints just the rows of the sound blocks.
