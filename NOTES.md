@@ -8,21 +8,26 @@ None.
 2. Every index agrees with the blocks, also after a crash.
 3. A query gives me each row that matched at one moment, once, and no other row, even during a
    regrouping and however slowly I read. Nobody waits for my reading.
-4. A change that was reported done is never lost. An insert or a deletion that's cut short happens
-   whole or not at all, and a regrouping that's cut short can be carried on.
+4. A change that was reported done is never lost. An insert, a deletion, a new list of families or
+   an offer that's cut short happens whole or not at all, and a regrouping that's cut short can be
+   carried on.
 5. A deletion removes the rows that I named and no others. Blocks that hold only such rows by their
    combination, as a day's do, are freed without being read. A refused deletion removes nothing.
 6. The recommendation is the finest offered grouping that meets the waste limit, and regrouping to
-   it leaves just the waste that was promised.
+   it leaves just the waste that was promised. The advice goes by the latest lists and offers.
 7. Damaged files are reported, and never passed off as rows. An answer that lacks a block's rows
    never exits with 0.
+8. A family's term finds or deletes exactly the rows whose text is in that family now, whichever list
+   their blocks were made under.
+9. A new list or offer moves no row, and never changes which rows any other term finds, even after a
+   crash. One that's refused changes nothing.
 
 ## Other rules
 - Waste is the share of the row slots in claimed blocks that hold no row. Free blocks, the padding
   of a short text and the end of a page that no row fits in don't count. It's shown rounded up, and
   waste that equals the limit meets it.
 - A table starts with each attribute's finest grain. Its columns, attributes, block size and waste
-  limit can't be changed later.
+  limit can't be changed later, but its offered grains and its families can.
 - Each attribute has a list of offered grains, finest first, and every mix of them is an offered
   grouping. The finest is the one that's the fewest places down those lists in all. A tie goes to the
   one that gives more combinations, and then to the one that keeps the earlier attributes finer.
@@ -30,6 +35,18 @@ None.
   the user names a grouping.
 - The table never coarsens by itself. It moves rows to other buckets only when it's told to regroup.
 - The recommendation may be finer than the current grouping, if the table has filled up.
+- An offer has to keep the grain that `status` shows, but not one that a regrouping is leaving.
+- Only an attribute's first list of families changes what it offers. Until then it has no families,
+  not even `other`. A list may be replaced by one with no values, but can't be taken away.
+- A list is read as an insert is, so its two columns may come in either order, and blank lines are
+  skipped. A value may be empty, and is refused if it's listed twice, even in the same family.
+  Family names are compared byte for byte. `--show` includes the values listed under `other`.
+- A family of one text has that text's own bucket, so regrouping leaves its blocks where they are.
+- A new list starts a regrouping if a block's bucket is no longer a family's, even if the texts that
+  changed are in no row. It never ends one, so after going back to the earlier list, `regroup` is
+  still needed, and moves no row to another bucket.
+- `other` is always taken to have more texts than can be named one by one, however narrow the column
+  is. A text that's too long for the column is in no bucket, so its term reads no block of `other`.
 - A week starts on Monday. The buckets of a width start at its multiples, so -1 is in -10..-1.
 - A table may hold the same row several times. There are no missing values, but a text may be empty.
 - An insert skips blank lines, so in a table of one column an empty text is written `""`. Input with
@@ -68,6 +85,10 @@ None.
   block is dropped. If that block is full, it isn't read, and the row goes to a sound one.
 - A journal that has lost its end is taken for a crash, so the lost steps are taken again. Losing one
   step is harmless. After several, blocks that they had reused fail their checksums.
-- No term can name a text that has a NUL. `blocks` and `check` print its term with a colon in place
-  of `=`, which is refused, so leave it out and delete by the other attributes.
+- The term that `blocks` and `check` print for a family's bucket never comes to name other texts,
+  and keeps the name that the family had when the bucket was made. Once a regrouping has finished,
+  those of the buckets that the latest list doesn't have are refused.
+- No term can name by itself a text that has a NUL. If it has a bucket to itself, `blocks` and
+  `check` print its term with a colon in place of `=`, which is refused, so leave it out and delete
+  by the other attributes.
 - A table that has lost one of its two files is damaged, and every command fails until it's restored.
