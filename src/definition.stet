@@ -1,5 +1,5 @@
-// What's fixed when a table is created: its columns, the attributes that choose a row's block, and
-// the size of a block.
+// A table's columns, the attributes that choose a row's block, and the size of a block. Only what
+// an attribute offers can change once the table is created.
 import ./columns { Column }
 import ./grains { Grain, usual_grains }
 import ./problems { refusal }
@@ -57,22 +57,56 @@ fn Definition.add_attribute(edit self, declaration: Str) {
   if @attributes.any(other => other.column == column) { fail refusal("{name} is grouped by twice") }
 
   grains = match listed {
-    some(list) => list.split(',').map(text => Grain.parse(text, @columns[column]))
+    some(list) => parse_grains(list, @columns[column])
     none => usual_grains(@columns[column].kind)
-  }
-
-  for at in 1..grains.size {
-    if grains[at - 1].breadth() >= grains[at].breadth() {
-      fail refusal("list each grain of {name} once, from the finest to the widest")
-    }
   }
 
   @attributes.push(Attribute { column, grains })
 }
 
+fn parse_grains(list: Str, column: Column) -> List<Grain> {
+  grains = list.split(',').map(text => Grain.parse(text, column))
+  for at in 1..grains.size {
+    if grains[at - 1].breadth() >= grains[at].breadth() {
+      fail refusal("list each grain of {column.name} once, from the finest to the widest")
+    }
+  }
+
+  grains
+}
+
+// Makes an offer such as "line:1,4". Returns the grouping that has the same grains as the given
+// one, since they may have other positions now.
+pub fn Definition.offer(edit self, declaration: Str, grouping: Grouping) -> Grouping {
+  claim if succeeds {
+    every at, attribute in @attributes {
+      attribute.grains[result[at]] == (old @attributes)[at].grains[grouping[at]]
+    }
+  }
+
+  (name, some(list)) =
+    declaration.cut(':') else fail refusal("{declaration}: expected NAME:GRAIN,...")
+  at = @attribute_named(name)
+  grains = parse_grains(list, @columns[@attributes[at].column])
+  current = @attributes[at].grains[grouping[at]]
+
+  var same_grains = copy grouping
+  same_grains[at] = grains.find(current)
+    else fail refusal("the table is grouped by {name}:{current.label()}, so that has to be offered")
+  @attributes[at].grains = grains
+  same_grains
+}
+
 pub fn Definition.column_named(self, name: Str) -> Size {
   @columns.find_where(column => column.name == name)
     else fail refusal("there's no column named {name}")
+}
+
+// Returns a position among the attributes.
+fn Definition.attribute_named(self, name: Str) -> Size {
+  column = @column_named(name)
+  @attributes.find_where(attribute => attribute.column == column)
+    else fail refusal("the table isn't grouped by {name}")
 }
 
 pub fn Definition.row_size(self) -> Size { @columns.sum(column => column.kind.stored_size()) }
@@ -88,10 +122,8 @@ pub fn Definition.finest_grouping(self) -> Grouping { List.filled(@attributes.si
 pub fn Definition.change_grouping(self, take grouping: Grouping, changes: [Text]) -> Grouping {
   for change in changes {
     (name, some(text)) = change.cut(':') else fail refusal("{change}: expected NAME:GRAIN")
-    column = @column_named(name)
-    at = @attributes.find_where(attribute => attribute.column == column)
-      else fail refusal("the table isn't grouped by {name}")
-    grouping[at] = @attributes[at].grains.find(Grain.parse(text, @columns[column]))
+    at = @attribute_named(name)
+    grouping[at] = @attributes[at].grains.find(Grain.parse(text, @columns[@attributes[at].column]))
       else fail refusal("{change} isn't offered")
   }
 

@@ -27,6 +27,17 @@ test "whatever fails, a deletion happens whole or not at all" with scenarios {
   })
 }
 
+test "whatever fails, an offer happens whole or not at all" with scenarios {
+  with_sample_table(() => {
+    _ = output("t regroup --to day:week --step-size 1 --steps 3")
+    check_all_or_nothing(
+      "t offer day:week,year",
+      reads: ["t query", "t status", "t advise --waste-limit 100"],
+      ignored_files: ["t/pages", "t/catalog"],
+    )
+  })
+}
+
 test "whatever fails, a table is created whole or not at all" with scenarios {
   with_table_by_line(
     () => check_all_or_nothing(create_defects, reads: ["t status"], ignored_files: ["t/pages"])

@@ -51,6 +51,7 @@ type Command =
   | delete(terms: Words)  // remove the rows where NAME=VALUE or NAME=LOW..HIGH
   | status  // describe the table, and measure its waste
   | blocks  // list the blocks in use
+  | offer(grains: Text)  // replace the grains that an attribute offers, as NAME:GRAIN,...
   | advise(Advise)  // recommend the finest offered grouping that meets the waste limit
   | regroup(Regroup)  // carry on a regrouping, or else start the recommended one
   | check  // read every block, and report those that are damaged or unreadable
@@ -158,6 +159,11 @@ fn delete(folder: Path, terms: [Text]) -> Text {
   reports.deletion(deletion.delete(edit writer, filter))
 }
 
+fn offer(folder: Path, grains: Str) {
+  var writer = Writer.open(folder)
+  writer.offer(grains)
+}
+
 fn advise(folder: Path, options: Advise) {
   (answer, limit, best) = store.read(folder, opened => {
     limit = options.waste_limit else opened.catalog.definition.waste_limit
@@ -227,6 +233,7 @@ fn run(folder: Path, command: Command) {
     :query(terms, options) => query(folder, terms, options)
     :delete(terms) => change(folder, () => delete(folder, terms))
     :blocks => print_line(store.read(folder, opened => reports.blocks(opened.catalog)))
+    :offer(grains) => offer(folder, grains)
     :advise(options) => advise(folder, options)
     :regroup(options) => change(folder, () => regroup(folder, options))
     :check => check(folder)

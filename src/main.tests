@@ -2,8 +2,9 @@
 import server/scenarios { CommandResult, read_file_bytes, run_command, write_file }
 import ./catalog { Catalog }
 import ./helpers {
-  create_defects, failure, flip_bit, header, lines_of, open_ranges_refusal, output, pages_size,
-  rows_of, sample, status_of, with_empty_table, with_sample_table, with_table, with_table_by_line,
+  contents_of, create_defects, failure, flip_bit, header, lines_of, open_ranges_refusal, output,
+  pages_size, rows_of, sample, status_of, with_empty_table, with_sample_table, with_table,
+  with_table_by_line,
 }
 
 test "a new table is empty, and has its finest grouping" with scenarios {
@@ -242,6 +243,54 @@ test "a week that straddles two months is counted in both" with scenarios {
       day:month             2       2  50.0%
 
       """
+  })
+}
+
+test "an offer replaces an attribute's grains, and the advice goes by it" with scenarios {
+  with_sample_table(() => {
+    before = output("t blocks")
+    expect output("t offer line:1,4") == "" and output("t offer day:day") == ""
+    expect output("t advise --waste-limit 70") == """
+      grouping                     combinations  blocks  waste
+      line:1 day:day defect:exact             6       7  64.3%  current, recommended
+      line:4 day:day defect:exact             6       7  64.3%
+
+      """
+    expect output("t blocks") == before
+    expect run_command("t regroup --to day:week") == failure(1, "day:week isn't offered")
+  })
+}
+
+test "an offer keeps the table's grain, wherever that comes in the new list" with scenarios {
+  with_sample_table(() => {
+    _ = output("t regroup --to day:week --step-size 1 --steps 3")
+    before = output("t status")
+    _ = output("t offer day:{each("week", "week,year", "day,week")}")
+    expect output("t status") == before
+    expect output("t regroup").starts_with("regrouped to line:1 day:week defect:exact in")
+    expect rows_of("t query") == lines_of(sample)
+  })
+}
+
+test "an offer that's refused changes nothing" with scenarios {
+  (offer, message) = each(
+    ("day", "day: expected NAME:GRAIN,..."),
+    ("day:", "a grain of day is one of: day, week, month, quarter, year"),
+    ("day:week,day", "list each grain of day once, from the finest to the widest"),
+    ("day:week,month", "the table is grouped by day:day, so that has to be offered"),
+    ("defect:exact,family", "a grain of defect is one of: exact"),
+    ("shift:1", "there's no column named shift"),
+  )
+  with_sample_table(() => {
+    before = contents_of("t/catalog")
+    expect run_command("t offer {offer}") == failure(1, message)
+    expect contents_of("t/catalog") == before
+  })
+}
+
+test "only an attribute takes an offer" with scenarios {
+  with_table_by_line(() => {
+    expect run_command("u offer day:day") == failure(1, "the table isn't grouped by day")
   })
 }
 

@@ -264,10 +264,12 @@ type Action =
   | start_regrouping(u8, Few)
   | regroup(u8, Few)
   | follow_advice(Limit)
+  | offer(u8, u8)
 
 type Actions = List<(Action, Terms)> where it.size <= 8
 
-data Model { layout: Layout, records: List<Record> = [] }
+// `grouping` has the grains that were last chosen, as in "day:week".
+data Model { layout: Layout, grouping: List<Text>, records: List<Record> = [] }
 
 fn Model.act(edit self, action: Action) {
   match action {
@@ -278,10 +280,34 @@ fn Model.act(edit self, action: Action) {
     }
     :delete(first, rest) => @delete(rest + [first])
     :start_regrouping(choice, size) => _ = @regroup(choice, "--step-size {size} --steps 2")
-    :regroup(choice, size) =>
-      @expect_grouped(@layout.outcome(@regroup(choice, "--step-size {size}"), @records))
+    :regroup(choice, size) => {
+      places = @regroup(choice, "--step-size {size}")
+      @expect_grouped(@layout.outcome(places, @records))
+    }
     :follow_advice(limit) => @expect_advice_followed(limit)
+    :offer(attribute, picks) => @offer(Int(attribute) % @layout.offers.size, picks)
   }
+}
+
+// Each bit of `picks` says whether to offer one of the grains that the field could.
+fn Model.offer(edit self, at: Int, picks: u8) {
+  field = @layout.offers[at].field
+  possible: List<Text> = match field {
+    :line | :panel => ["1", "2", "3", "10"]
+    :day => ["day", "week", "month", "quarter", "year"]
+    :defect => ["exact"]
+  }
+
+  var grains = List<Text>()
+  for bit, grain in possible {
+    if ((picks >> bit) & 1) == 1 { grains.push(grain) }
+  }
+
+  before = output("t status") + output("t blocks")
+  is_accepted = grains.any(grain => "{field}:{grain}" == @grouping[at])
+  expect run_command("t offer {field}:{grains.join(",")}").exit_code == Int(not is_accepted)
+  expect output("t status") + output("t blocks") == before
+  if is_accepted { @layout.offers[at].grains = grains }
 }
 
 fn Model.delete(edit self, terms: [Term]) {
@@ -298,10 +324,11 @@ fn Model.delete(edit self, terms: [Term]) {
   @records.retain(record => not matches(terms, record))
 }
 
-fn Model.regroup(self, choice: u8, options: Str) -> Places {
+fn Model.regroup(edit self, choice: u8, options: Str) -> Places {
   offered = @layout.offered()
   places = offered[Int(choice) % offered.size]
-  _ = output("t regroup --to {@layout.grains(places).join(" --to ")} {options}")
+  @grouping = @layout.grains(places)
+  _ = output("t regroup --to {@grouping.join(" --to ")} {options}")
   places
 }
 
@@ -311,7 +338,7 @@ fn Model.expect_grouped(self, outcome: Outcome) {
   expect status_of("free blocks") == "0" and status_of("waste").cut(',').0 == outcome.waste()
 }
 
-fn Model.expect_advice_followed(self, limit: Limit) {
+fn Model.expect_advice_followed(edit self, limit: Limit) {
   outcomes = @layout.offered().map(places => @layout.outcome(places, @records))
   finest = outcomes
     .filter(outcome => 100 * outcome.empty <= limit * outcome.slots)
@@ -333,7 +360,10 @@ fn Model.expect_advice_followed(self, limit: Limit) {
   regrouping = run_command("t regroup --waste-limit {limit} --step-size 2")
   exit_code = if finest is none { 1 } else { 0 }
   expect advice.exit_code == exit_code and regrouping.exit_code == exit_code
-  if finest is some(best) { @expect_grouped(best) }
+  if finest is some(best) {
+    @grouping = @layout.grains(best.places)
+    @expect_grouped(best)
+  }
 }
 
 fn Model.expect_answers(self, terms: [Term]) {
@@ -354,7 +384,7 @@ fn Model.expect_answers(self, terms: [Term]) {
 
 fn expect_agreement(layout: Layout, start: Batch, actions: Actions) {
   with_table(layout.create_command(), () => {
-    var model = Model { layout }
+    var model = Model { layout, grouping: layout.grains(layout.offered()[0]) }
     model.act(:insert(start))
     for (action, terms) in actions {
       model.act(action)

@@ -14,7 +14,7 @@ import ./frames
 import ./free_blocks { FreeBlocks }
 import ./packing { rows_in, rows_join }
 import ./pages { Contents, Pages }
-import ./problems { Unconfirmed, damage, refusal }
+import ./problems { Refusal, Unconfirmed, damage, refusal }
 
 // The last two fields are for proofs. `saved` has the blocks of the catalog as it was last read or
 // saved, and `written` has the rows that have been written to blocks since then.

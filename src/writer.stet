@@ -318,6 +318,15 @@ fn Writer.sync_rows(edit self, rows_gained: Int) {
   @store.file.sync()
 }
 
+// Replaces an attribute's offered grains, as in "line:1,4".
+pub fn Writer.offer(edit self, declaration: Str) {
+  claim if succeeds { Writer.commit returned _ }
+  claim if fails Refusal(_) { Writer.commit never called }
+
+  @store.catalog.grouping = @store.catalog.definition.offer(declaration, @store.catalog.grouping)
+  @commit(rows_gained: 0)
+}
+
 // From now on, rows are added under this grouping.
 pub fn Writer.start_regrouping(edit self, take grouping: Grouping) {
   @store.catalog.grouping = grouping
