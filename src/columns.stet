@@ -1,13 +1,14 @@
 // Columns, and rows as they're stored. All of a table's rows have the same size, so the room that
 // any grouping would take can be worked out exactly from counts of rows.
 import time
+import ./families { Families, no_families }
 import ./problems { refusal }
 
 // A text is stored after its size, which takes two bytes.
 pub type TextRoom = Int where 1 <= it <= 65_535
 
 pub type Kind = number | date | text(TextRoom)
-pub data Column { name: Text, kind: Kind }
+pub data Column { name: Text, kind: Kind, families: Families = no_families }
 
 // A date is held as its day number.
 pub type Value = number(Int) | text([u8])
@@ -67,16 +68,19 @@ pub fn Column.format_number(self, number: Int) -> Text {
   if @kind is :date { "{time.Date.from_day_number(number)}" } else { "{number}" }
 }
 
+pub fn Column.require_room(self, text: Str) {
+  if @kind is :text(room) and text.size > room {
+    fail refusal("{@name} has room for only {room.with_noun("byte", "bytes")}")
+  }
+}
+
 // Adds the stored form of a cell to a row that's being built.
 pub fn Column.encode(self, cell: Str, edit row: List<u8>) {
   match @kind {
     :number => row.put_le64(u64.wrap(@parse_number(cell)))
     :date => row.put_le32(u32.wrap(@parse_number(cell)))
     :text(room) => {
-      if cell.size > room {
-        fail refusal("{@name} has room for only {room.with_noun("byte", "bytes")}")
-      }
-
+      @require_room(cell)
       row.put_le16(u16(cell.size))
       row.extend(cell)
       row.grow_by(room - cell.size, 0)

@@ -130,7 +130,17 @@ test "whichever file is missing, each command reports it and leaves the folder a
     before = contents_of("t/{kept}")
     expect run_command(create_defects) == failure(1, "there's already a table in that folder")
     for command in [
-      "insert", "query", "delete line=1", "status", "blocks", "advise", "regroup", "check",
+      "insert",
+      "query",
+      "delete line=1",
+      "status",
+      "blocks",
+      "advise",
+      "regroup",
+      "check",
+      "families defect",
+      "families defect --show",
+      "offer day:day",
     ] {
       expect run_command("t {command}", input: header + sample)
         == failure(4, "the table is damaged: the file {missing} is missing")

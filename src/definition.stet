@@ -1,6 +1,7 @@
 // A table's columns, the attributes that choose a row's block, and the size of a block. Only what
-// an attribute offers can change once the table is created.
+// an attribute offers, and its families, can change once the table is created.
 import ./columns { Column }
+import ./families { FamilyList }
 import ./grains { Grain, usual_grains }
 import ./problems { refusal }
 
@@ -107,6 +108,20 @@ fn Definition.attribute_named(self, name: Str) -> Size {
   column = @column_named(name)
   @attributes.find_where(attribute => attribute.column == column)
     else fail refusal("the table isn't grouped by {name}")
+}
+
+// Returns the column of an attribute that may have families.
+pub fn Definition.text_attribute(self, name: Str) -> Size {
+  column = @attributes[@attribute_named(name)].column
+  if @columns[column].kind is not :text(_) {
+    fail refusal("{name} isn't a text, so it can't have families")
+  }
+
+  column
+}
+
+pub fn Definition.replace_families(edit self, column: Size, take list: FamilyList) {
+  @columns[column].families.replace(list)
 }
 
 pub fn Definition.row_size(self) -> Size { @columns.sum(column => column.kind.stored_size()) }

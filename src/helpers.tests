@@ -65,6 +65,11 @@ pub fn with_table_by_line(scene: fn()) {
   })
 }
 
+// Gives the defects a list such as "chip,edge crack,edge", and returns what that prints.
+pub fn give_families(list: Str) -> Text {
+  output("t families defect", "value,family\n" + list.replace(" ", "\n"))
+}
+
 // The rows that a query prints, which come in no set order.
 pub fn rows_of(arguments: Str) -> List<Text> {
   lines_of(output(arguments).strip_prefix(header) else panic("a query prints the header"))

@@ -8,7 +8,7 @@ import ./csv_rows
 import ./definition { Definition, Grouping, PageCount, PageSize, Percent }
 import ./deletion
 import ./filters { Filter }
-import ./problems { Damage, Refusal, Unconfirmed, Unreadable }
+import ./problems { Damage, Refusal, Unconfirmed, Unreadable, refusal }
 import ./queries { Tally }
 import ./regrouping { StepSize }
 import ./reports
@@ -51,6 +51,7 @@ type Command =
   | delete(terms: Words)  // remove the rows where NAME=VALUE or NAME=LOW..HIGH
   | status  // describe the table, and measure its waste
   | blocks  // list the blocks in use
+  | families(FamiliesOptions)  // replace a text attribute's families, from CSV of value,family
   | offer(grains: Text)  // replace the grains that an attribute offers, as NAME:GRAIN,...
   | advise(Advise)  // recommend the finest offered grouping that meets the waste limit
   | regroup(Regroup)  // carry on a regrouping, or else start the recommended one
@@ -75,6 +76,14 @@ data Query {
   count: Bool,    // print only how many rows match
   explain: Bool,  // say on standard error how many blocks were read
 }
+
+data FamiliesOptions {
+  name: Text,
+  file: cli.File?,
+  show: Bool,  // only print the list
+} where file is none or not show, "--show reads no file"
+
+FamiliesOptions is cli.Cli { name as "NAME", file as "FILE" }
 
 data Advise {
   waste_limit: Percent?,  // use this limit in place of the table's
@@ -159,6 +168,29 @@ fn delete(folder: Path, terms: [Text]) -> Text {
   reports.deletion(deletion.delete(edit writer, filter))
 }
 
+fn replace_families(folder: Path, name: Str, edit input: csv_rows.Input) -> Text {
+  claim if succeeds { Writer.replace_families returned _ }
+  claim if fails Refusal(_) { Writer.replace_families never called }
+
+  var writer = Writer.open(folder)
+  column = writer.store.catalog.definition.text_attribute(name)
+  list = input.family_list(writer.store.catalog.definition.columns[column])
+  writer.replace_families(column, list)
+  count = writer.store.catalog.definition.columns[column].families.count()
+  "{name} has {count.with_noun("family", "families")}"
+}
+
+fn show_families(folder: Path, name: Str) {
+  answer = store.read(folder, opened => {
+    definition = opened.catalog.definition
+    families = definition.columns[definition.text_attribute(name)].families
+    if not families.has_list { fail refusal("{name} has no list of families") }
+    csv_rows.list_lines(families.list)
+  })
+
+  io.with_stdout(print => print(answer))
+}
+
 fn offer(folder: Path, grains: Str) {
   var writer = Writer.open(folder)
   writer.offer(grains)
@@ -233,6 +265,11 @@ fn run(folder: Path, command: Command) {
     :query(terms, options) => query(folder, terms, options)
     :delete(terms) => change(folder, () => delete(folder, terms))
     :blocks => print_line(store.read(folder, opened => reports.blocks(opened.catalog)))
+    :families(options) if options.show => show_families(folder, options.name)
+    :families(options) => {
+      var input = csv_rows.Input.open(options.file?.path())
+      change(folder, () => replace_families(folder, options.name, edit input))
+    }
     :offer(grains) => offer(folder, grains)
     :advise(options) => advise(folder, options)
     :regroup(options) => change(folder, () => regroup(folder, options))
@@ -252,7 +289,7 @@ pub fn main() -> u8 {
   options = cli.read<Options>("blocktable") catch e { return cli.report(e) }
   run(options.folder.path(), options.command) catch failure {
     return match failure {
-      Refusal(refusal) => report(1, refusal.message)
+      Refusal(reason) => report(1, reason.message)
       io.Error(error) => report(3, error.unquoted())
       Unreadable(blocks) => report(3, blocks.message)
       Unconfirmed(change) => report(3, "the change may not be saved: {change.cause.unquoted()}")

@@ -10,6 +10,7 @@ import ./catalog { Catalog }
 import ./columns { Row }
 import ./combinations { Combination, combination_of }
 import ./definition { Definition, Grouping }
+import ./families { FamilyList }
 import ./frames
 import ./free_blocks { FreeBlocks }
 import ./packing { rows_in, rows_join }

@@ -327,6 +327,13 @@ pub fn Writer.offer(edit self, declaration: Str) {
   @commit(rows_gained: 0)
 }
 
+pub fn Writer.replace_families(edit self, column: Size, take list: FamilyList) {
+  claim if succeeds { Writer.commit returned _ }
+
+  @store.catalog.definition.replace_families(column, list)
+  @commit(rows_gained: 0)
+}
+
 // From now on, rows are added under this grouping.
 pub fn Writer.start_regrouping(edit self, take grouping: Grouping) {
   @store.catalog.grouping = grouping
