@@ -34,8 +34,9 @@ pub fn Audit.of(store: Store) -> Audit {
 
 fn require_sound(store: Store, id: BlockId) {
   combination = store.catalog.map.blocks[id].combination
+  columns = store.catalog.definition.columns
   var has_stray = false
-  store.each_row_in(id, row => if not belongs(row, combination) { has_stray = true })
+  store.each_row_in(id, row => if not belongs(row, combination, columns) { has_stray = true })
   if has_stray { fail damage("block {id} has a row of another combination") }
 }
 

@@ -31,10 +31,16 @@ fn Census.count_block(edit self, store: Store, id: BlockId) {
     @row_count() == (old self).row_count() + store.catalog.map.blocks[id].rows
   }
 
-  Definition { attributes, columns, .. } = store.catalog.definition
+  definition = store.catalog.definition
+  Definition { attributes, columns, .. } = definition
   block = store.catalog.map.blocks[id]
-  key = common_buckets(attributes, at => block.combination[at].span.lowest())
-  if every at, bucket in key { bucket.span.covers(block.combination[at].span) } {
+  key = common_buckets(
+    definition,
+    at => block.combination[at].span.example(columns[attributes[at].column].families),
+  )
+  if every at, bucket in key {
+    bucket.span.covers(block.combination[at].span, columns[bucket.column].families)
+  } {
     @counts.get_or_insert(key, 0) += block.rows
     return
   }
@@ -44,19 +50,23 @@ fn Census.count_block(edit self, store: Store, id: BlockId) {
     invariant @row_count() + _rest.remaining().size == (old self).row_count() + block.rows
 
     row = Row.decode(stored, columns)
-    row_key = common_buckets(attributes, at => row.values[attributes[at].column])
+    row_key = common_buckets(definition, at => row.values[attributes[at].column])
     @counts.get_or_insert(row_key, 0) += 1
   }
 }
 
 // For each attribute, returns what's common to its value's buckets in all of the offered grains.
-fn common_buckets(attributes: [Attribute], value_at: fn(Size) -> Value) -> Combination {
-  List.filled_by(attributes.size, at => {
+fn common_buckets(definition: Definition, value_at: fn(Size) -> Value) -> Combination {
+  List.filled_by(definition.attributes.size, at => {
     value = value_at(at)
-    grains = attributes[at].grains
-    var span = grains[0].bucket_of(value)
-    for grain in grains[1..] { span = span.intersection(grain.bucket_of(value)) }
-    Bucket { column: attributes[at].column, span }
+    Attribute { column, grains } = definition.attributes[at]
+    families = definition.columns[column].families
+    var span = grains[0].bucket_of(value, families)
+    for grain in grains[1..] {
+      span = span.intersection(grain.bucket_of(value, families), families)
+    }
+
+    Bucket { column, span }
   })
 }
 

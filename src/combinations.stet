@@ -9,29 +9,34 @@ import ./spans { Span }
 pub data Bucket { column: Size, span: Span }
 pub type Combination = List<Bucket>
 
-pub fn belongs(row: Row, combination: [Bucket]) -> Bool {
-  combination.all(bucket => bucket.span.has_column(row, bucket.column))
+pub fn belongs(row: Row, combination: [Bucket], columns: [Column]) -> Bool {
+  combination.all(bucket => {
+    columns.get(bucket.column) is some(column)
+      and bucket.span.has_column(row, bucket.column, column.families)
+  })
 }
 
 pub fn combination_of(row: Row, definition: Definition, grouping: Grouping) -> Combination {
-  claim belongs(row, result)
+  claim belongs(row, result, definition.columns)
   claim result.size == definition.attributes.size
   claim every at, bucket in result { bucket.column == definition.attributes[at].column }
 
   var combination = List<Bucket>()
   for at, attribute in definition.attributes {
-    span = attribute.grains[grouping[at]].bucket_of(row.values[attribute.column])
+    families = definition.columns[attribute.column].families
+    span = attribute.grains[grouping[at]].bucket_of(row.values[attribute.column], families)
     combination.push(Bucket { column: attribute.column, span })
   }
 
   combination
 }
 
-// Returns the combination that the grouping gives to the lowest values of these buckets.
+// Returns the combination that the grouping gives to a value of each of these buckets.
 pub fn regrouped(buckets: [Bucket], definition: Definition, grouping: Grouping) -> Combination {
   List.filled_by(buckets.size, at => {
     grain = definition.attributes[at].grains[grouping[at]]
-    Bucket { ..buckets[at], span: grain.bucket_of(buckets[at].span.lowest()) }
+    families = definition.columns[buckets[at].column].families
+    Bucket { ..buckets[at], span: grain.bucket_of(buckets[at].span.example(families), families) }
   })
 }
 

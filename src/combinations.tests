@@ -9,6 +9,10 @@ test "a row's combination has its bucket for each attribute" {
 
   by_week = combination_of(row, definition, [0, 1])
   expect combination_label(by_week, definition.columns) == "defect=dent day=2027-01-04..2027-01-10"
-  expect belongs(row, by_week)
-  expect not belongs(row, [by_week[0], Bucket { column: 0, span: :range(4, 9) }])
+  expect belongs(row, by_week, definition.columns)
+  expect not belongs(
+    row,
+    [by_week[0], Bucket { column: 0, span: :range(4, 9) }],
+    definition.columns,
+  )
 }

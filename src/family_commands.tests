@@ -1,7 +1,8 @@
 // Commands on a table whose defects have families.
-import server/scenarios { run_command, write_file }
+import server/scenarios { CommandResult, run_command, write_file }
 import ./helpers {
-  contents_of, failure, give_families, output, with_empty_table, with_sample_table, with_table,
+  contents_of, failure, give_families, header, lines_of, output, rows_of, sample, with_empty_table,
+  with_sample_table, with_table,
 }
 
 const list_header = "value,family\n"
@@ -65,5 +66,35 @@ test "each text attribute has its own list, and nothing else has one" with scena
       expect run_command("t families {name}", input: list_header) == failure(1, message)
       expect run_command("t families {name} --show") == failure(1, message)
     }
+  })
+}
+
+test "a family's term is one more choice, and goes by the latest list" with scenarios {
+  with_sample_table(() => {
+    chips = lines_of(sample).filter(row => row.ends_with("chip"))
+    _ = give_families("chip,edge crack,edge")
+    expect rows_of("t query defect.family=edge") == chips
+    expect rows_of("t query defect.family=edge defect=dent") == lines_of(sample)
+    expect run_command("t query defect.family=other line=1 --count --explain")
+      == CommandResult { stdout: "8\n", stderr: "read 0 of 7 blocks\n" }
+
+    _ = give_families("dent,edge chip,other")
+    _ = output("t insert", header + "3,2027-01-04,mura")
+    expect rows_of("t query defect.family=other") == chips + ["3,2027-01-04,mura"]
+    expect output("t delete defect.family=edge")
+      == "deleted 8 rows: 5 blocks freed unread, 0 read\n"
+  })
+}
+
+test "an unknown family is refused, as other is until there's a list" with scenarios {
+  with_sample_table(() => {
+    expect run_command("t delete defect.family=other")
+      == failure(1, "defect has no family named other")
+    _ = give_families("chip,edge")
+    _ = give_families("chip,rim")
+    expect run_command("t delete defect=dent defect.family=edge")
+      == failure(1, "defect has no family named edge")
+    expect run_command("t delete line.family=rim") == failure(1, "line has no family named rim")
+    expect rows_of("t query") == lines_of(sample)
   })
 }

@@ -2,11 +2,16 @@
 import ./columns { Column, Row, Value }
 import ./combinations { Bucket, belongs }
 import ./definition { Definition }
+import ./families { Families, no_families }
 import ./problems { refusal }
 import ./spans { Span }
 
-// A row meets a condition if its value is in any of the choices.
-pub type Condition { pub readonly column: Size, pub readonly choices: List<Span> }
+// A row meets a condition if its value is in any of the choices. `families` are the column's.
+pub type Condition {
+  pub readonly column: Size,
+  pub readonly choices: List<Span>,
+  pub readonly families: Families,
+}
   // The choices are in order, so that one pass can tell whether they leave a gap.
   claim every later in 0..@choices.size {
     every earlier in 0..later { start_of(@choices[earlier]) <= start_of(@choices[later]) }
@@ -16,23 +21,24 @@ fn start_of(span: Span) -> Int {
   if span is :range(low, _) { low } else { 0 }
 }
 
-pub fn Condition.new(column: Size, choices: [Span]) -> Condition {
+pub fn Condition.new(column: Size, choices: [Span], families: Families = no_families) -> Condition {
   claim result.column == column and is_permutation(result.choices, choices)
 
-  Condition { column, choices: choices.sorted_by(start_of) }
+  Condition { column, choices: choices.sorted_by(start_of), families }
 }
 
 // A row matches a filter if it meets all of the conditions.
 pub data Filter { conditions: List<Condition> = [] }
 
-// Reads terms such as "defect=dent", "line=1..4" and "day=..2027-01-31". Terms about the same
-// column are choices of one condition.
+// Reads terms such as "defect=dent", "defect.family=edge", "line=1..4" and "day=..2027-01-31".
+// Terms about the same column are choices of one condition.
 pub fn Filter.parse(terms: [Text], definition: Definition) -> Filter {
+  claim if succeeds { result.is_for(definition.columns) }
+
   var choices = Map<Size, List<Choice>>()
   for term in terms {
-    (name, some(wanted)) = term.cut('=') else fail refusal("{term}: expected NAME=VALUE")
-    column = definition.column_named(name)
-    choices.get_or_insert(column, []).push(Choice.parse(wanted, definition.columns[column]))
+    (column, choice) = parse_term(term, definition)
+    choices.get_or_insert(column, []).push(choice)
   }
 
   var conditions = List<Condition>()
@@ -45,10 +51,27 @@ pub fn Filter.parse(terms: [Text], definition: Definition) -> Filter {
       )
     }
 
-    conditions.push(Condition(column, written.map(choice => choice.span())))
+    spans = written.map(choice => choice.span())
+    conditions.push(Condition(column, spans, definition.columns[column].families))
   }
 
   Filter { conditions }
+}
+
+fn parse_term(term: Str, definition: Definition) -> (Size, Choice) {
+  (subject, some(wanted)) = term.cut('=') else fail refusal("{term}: expected NAME=VALUE")
+  if subject.strip_suffix(".family") is some(name) {
+    column = definition.column_named(name)
+    return (column, :closed(family_span(wanted, definition.columns[column])))
+  }
+
+  column = definition.column_named(subject)
+  (column, Choice.parse(wanted, definition.columns[column]))
+}
+
+fn family_span(name: Str, column: Column) -> Span {
+  id = column.families.ids.get(name) else fail refusal("{column.name} has no family named {name}")
+  Span.of_family(id, column.families)
 }
 
 // A term as it was written, since a range that spells out both of its ends is never an open one.
@@ -98,16 +121,16 @@ fn open_ranges_meet(choices: [Choice]) -> Bool {
 }
 
 pub fn Condition.overlaps(self, span: Span) -> Bool {
-  @choices.any(choice => choice.overlaps(span))
+  @choices.any(choice => choice.overlaps(span, @families))
 }
 
 spec fn Condition.accepts(self, value: Value) -> Bool {
-  any choice in @choices { choice.has(value) }
+  any choice in @choices { choice.has(value, @families) }
 }
 
 spec fn Condition.accepts_all(self, span: Span) -> Bool {
   every value: Value {
-    if span.has(value) { @accepts(value) }
+    if span.has(value, @families) { @accepts(value) }
   }
 }
 
@@ -115,10 +138,7 @@ spec fn Condition.accepts_all(self, span: Span) -> Bool {
 fn Condition.covers(self, span: Span) -> Bool {
   claim result == @accepts_all(span)
 
-  :range(low, high) = span else {
-    prove span.has(span.lowest())
-    return @choices.has(span)
-  }
+  :range(low, high) = span else return @choices.any(choice => choice.covers(span, @families))
 
   var next = low
   for done, choice in @choices {
@@ -127,7 +147,7 @@ fn Condition.covers(self, span: Span) -> Bool {
       if value is :number(number) and low <= number < next { @accepts(value) }
     }
 
-    invariant every passed in @choices[..done] { not passed.has(:number(next)) }
+    invariant every passed in @choices[..done] { not passed.has(:number(next), @families) }
 
     :range(from, to) = choice else continue
     if from <= next <= to {
@@ -141,7 +161,9 @@ fn Condition.covers(self, span: Span) -> Bool {
 
 pub fn Filter.matches(self, row: Row) -> Bool {
   @conditions.all(
-    condition => condition.choices.any(span => span.has_column(row, condition.column))
+    condition => condition.choices.any(
+      span => span.has_column(row, condition.column, condition.families)
+    )
   )
 }
 
@@ -168,12 +190,33 @@ pub fn Filter.covers(self, combination: [Bucket]) -> Bool {
   }))
 }
 
+// Says that the filter reads a family's id as these columns do.
+spec fn Filter.is_for(self, columns: [Column]) -> Bool {
+  every condition in @conditions {
+    columns.get(condition.column) is some(column) and identical(condition.families, column.families)
+  }
+}
+
 // Skipping a block hides no row that matches.
-pub proof fn skipped_rows_never_match(filter: Filter, combination: [Bucket], row: Row) {
-  claim if belongs(row, combination) and filter.matches(row) { filter.may_match(combination) }
+pub proof fn skipped_rows_never_match(
+  filter: Filter,
+  combination: [Bucket],
+  row: Row,
+  columns: [Column],
+) {
+  require filter.is_for(columns)
+  claim if belongs(row, combination, columns) and filter.matches(row) {
+    filter.may_match(combination)
+  }
 }
 
 // Counting or dropping a block unread takes in no row that doesn't match.
-pub proof fn covered_rows_all_match(filter: Filter, combination: [Bucket], row: Row) {
-  claim if belongs(row, combination) and filter.covers(combination) { filter.matches(row) }
+pub proof fn covered_rows_all_match(
+  filter: Filter,
+  combination: [Bucket],
+  row: Row,
+  columns: [Column],
+) {
+  require filter.is_for(columns)
+  claim if belongs(row, combination, columns) and filter.covers(combination) { filter.matches(row) }
 }

@@ -1,6 +1,7 @@
 // A grain cuts a column's values into buckets, such as days or weeks.
 import time
 import ./columns { Column, Kind, Value }
+import ./families { Families, no_families }
 import ./problems { refusal }
 import ./spans { Span }
 
@@ -54,8 +55,8 @@ pub fn Grain.breadth(self) -> Width {
 }
 
 // Returns the bucket of a value, which has to be from a column that offers this grain.
-pub fn Grain.bucket_of(self, value: Value) -> Span {
-  claim result.has(value)
+pub fn Grain.bucket_of(self, value: Value, families: Families = no_families) -> Span {
+  claim result.has(value, families)
 
   number = match value {
     :number(number) => number
@@ -88,7 +89,7 @@ fn week_around(day: time.DayNumber) -> Span {
 
 // Cuts the day's year into runs of `count` months, and returns the run that the day is in.
 fn months_around(day: time.DayNumber, count: time.Month) -> Span {
-  claim result.has(:number(day))
+  claim result.has(:number(day), no_families)
 
   (first, last) = run_of_months(time.Date.from_day_number(day), count)
   :range(first.day_number(), last.day_number())
@@ -121,7 +122,7 @@ proof fn between_dates(first: time.Date, day: time.DayNumber, last: time.Date) {
 
 proof fn months_never_overlap(day: time.DayNumber, other: time.DayNumber, count: time.Month) {
   require count is 1 | 3 | 12
-  claim if months_around(day, count).has(:number(other)) {
+  claim if months_around(day, count).has(:number(other), no_families) {
     months_around(other, count) == months_around(day, count)
   }
 
@@ -131,13 +132,13 @@ proof fn months_never_overlap(day: time.DayNumber, other: time.DayNumber, count:
 
 // Each number in a bucket has that same bucket, so a row has just one combination.
 pub proof fn widths_never_overlap(width: Width, number: Int, other: Int) {
-  claim if Grain.width(width).bucket_of(:number(number)).has(:number(other)) {
+  claim if Grain.width(width).bucket_of(:number(number)).has(:number(other), no_families) {
     Grain.width(width).bucket_of(:number(other)) == Grain.width(width).bucket_of(:number(number))
   }
 }
 
 pub proof fn dates_never_overlap(grain: Grain, day: time.DayNumber, other: time.DayNumber) {
-  claim if grain.bucket_of(:number(day)).has(:number(other)) {
+  claim if grain.bucket_of(:number(day)).has(:number(other), no_families) {
     grain.bucket_of(:number(other)) == grain.bucket_of(:number(day))
   }
 

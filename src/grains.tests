@@ -46,7 +46,12 @@ test "in the 400 years after which the calendar repeats, each bucket starts wher
   var bucket = grain.bucket_of(:number(0))
   for day in 1..=146_097 {
     next = grain.bucket_of(:number(day))
-    expect if bucket.has(:number(day)) { next == bucket } else { next.lowest() == :number(day) }
+    expect if bucket.has(:number(day), no_families) {
+      next == bucket
+    } else {
+      next.example(no_families) == :number(day)
+    }
+
     bucket = next
   }
 }
@@ -61,5 +66,5 @@ test "weeks and months agree with the calendar" (date: time.Date) {
   expect Grain.month.bucket_of(day)
     == :range(month.first_day().day_number(), month.last_day().day_number())
   monday = time.Date.from_day_number(max(date.day_number() - date.weekday() + 1, first_day))
-  expect Grain.week.bucket_of(day).lowest() == :number(monday.day_number())
+  expect Grain.week.bucket_of(day).example(no_families) == :number(monday.day_number())
 }

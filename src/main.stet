@@ -176,7 +176,7 @@ fn replace_families(folder: Path, name: Str, edit input: csv_rows.Input) -> Text
   column = writer.store.catalog.definition.text_attribute(name)
   list = input.family_list(writer.store.catalog.definition.columns[column])
   writer.replace_families(column, list)
-  count = writer.store.catalog.definition.columns[column].families.count()
+  count = writer.store.catalog.definition.columns[column].families.ids.size
   "{name} has {count.with_noun("family", "families")}"
 }
 
@@ -184,7 +184,7 @@ fn show_families(folder: Path, name: Str) {
   answer = store.read(folder, opened => {
     definition = opened.catalog.definition
     families = definition.columns[definition.text_attribute(name)].families
-    if not families.has_list { fail refusal("{name} has no list of families") }
+    if not families.has_list() { fail refusal("{name} has no list of families") }
     csv_rows.list_lines(families.list)
   })
 

@@ -84,7 +84,8 @@ pub fn Pages.read(self, file: io.File, id: BlockId, block: Block) -> Contents {
 // Writes rows to the block's next slots. They aren't durable until the file is synced.
 pub fn Pages.append(self, file: io.File, id: BlockId, edit block: Block, rows: [u8]) {
   require rows.size % @row_size == 0
-  require rows.chunks(@row_size).all(row => belongs(Row.decode(row, @columns), block.combination))
+  require rows.chunks(@row_size)
+    .all(row => belongs(Row.decode(row, @columns), block.combination, @columns))
   claim block.combination == old block.combination and block.rows >= old block.rows
   claim if succeeds {
     io.File.write_at returned _
