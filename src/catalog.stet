@@ -138,7 +138,17 @@ pub fn Catalog.recover(file: [u8]) -> Catalog {
     }
   }
 
+  catalog.note_buckets()
   catalog
+}
+
+// Has the columns keep each family that's a block's bucket, whatever list comes next.
+pub fn Catalog.note_buckets(edit self) {
+  for _, block in @map.blocks {
+    for bucket in block.combination {
+      if bucket.span is :family(id) { @definition.columns[bucket.column].families.note_bucket(id) }
+    }
+  }
 }
 
 // After a power cut, the end of the file may show the bytes of an earlier generation.

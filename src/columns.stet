@@ -68,8 +68,10 @@ pub fn Column.format_number(self, number: Int) -> Text {
   if @kind is :date { "{time.Date.from_day_number(number)}" } else { "{number}" }
 }
 
+pub fn Column.has_room_for(self, text: Str) -> Bool { @kind is :text(room) and text.size <= room }
+
 pub fn Column.require_room(self, text: Str) {
-  if @kind is :text(room) and text.size > room {
+  if @kind is :text(room) and not @has_room_for(text) {
     fail refusal("{@name} has room for only {room.with_noun("byte", "bytes")}")
   }
 }

@@ -47,14 +47,15 @@ pub fn combination_label(combination: [Bucket], columns: [Column]) -> Text {
 }
 
 fn term_for(span: Span, column: Column) -> Text {
+  subject = if span is :family(_) { "{column.name}.bucket" } else { column.name }
   value = span.label(column)
   if not value.chars.any(char => char.is_unsafe_to_print()) {
-    return "{column.name}={shlex.quote(value)}"
+    return "{subject}={shlex.quote(value)}"
   }
 
   // A shell would cut the text short at a NUL, and so name another. With a colon, it's refused.
   sign = if value.has(0) { ":" } else { "=" }
-  "{column.name}{sign}$'{value.bytes.map(escaped).join("")}'"
+  "{subject}{sign}$'{value.bytes.map(escaped).join("")}'"
 }
 
 fn escaped(byte: u8) -> Text {

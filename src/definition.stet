@@ -59,7 +59,7 @@ fn Definition.add_attribute(edit self, declaration: Str) {
 
   grains = match listed {
     some(list) => parse_grains(list, @columns[column])
-    none => usual_grains(@columns[column].kind)
+    none => usual_grains(@columns[column])
   }
 
   @attributes.push(Attribute { column, grains })
@@ -120,8 +120,13 @@ pub fn Definition.text_attribute(self, name: Str) -> Size {
   column
 }
 
+// The first list adds a grain after the one that's offered, so a grouping keeps its meaning.
 pub fn Definition.replace_families(edit self, column: Size, take list: FamilyList) {
+  is_first = not @columns[column].families.has_list()
   @columns[column].families.replace(list)
+  for edit attribute in @attributes {
+    if is_first and attribute.column == column { attribute.grains.push(:family) }
+  }
 }
 
 pub fn Definition.row_size(self) -> Size { @columns.sum(column => column.kind.stored_size()) }

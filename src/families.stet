@@ -38,11 +38,13 @@ pub fn Family.overlaps(self, second: Family) -> Bool {
   }
 }
 
-// `ids` has the latest list's families by name, and is empty until there's a list.
+// `ids` has the latest list's families by name, and is empty until there's a list. `bucketed` has
+// those that a block has had as its bucket, which outlast their list.
 pub type Families {
   pub readonly list: FamilyList = Map(),
   pub readonly ids: Map<Text, FamilyId> = Map(),
   pub readonly by_id: Map<FamilyId, Family> = Map(),
+  pub readonly bucketed: Set<FamilyId> = Set(),
   next_id: FamilyId = 1,
 }
 
@@ -53,15 +55,39 @@ pub const no_families = Families {}
 pub fn Families.has_list(self) -> Bool { not @ids.is_empty() }
 
 pub fn Families.replace(edit self, take list: FamilyList) {
-  @by_id.clear()
+  bucketed = @bucketed
+  @by_id.retain((id, _) => bucketed.has(id))
   @ids.clear()
-  for name, listed in listed_by_family(list) {
+
+  // A family that has the same texts as a bucket is that bucket, whatever it's called now.
+  listed = listed_by_family(list)
+  for id, kept in @by_id {
+    name = family_of(kept.example, list)
+    if kept.is_other() == (name == other) and kept.listed == listed[name] { @ids[name] = id }
+  }
+
+  for name, texts in listed {
+    if @ids.has(name) { continue }
     @ids[name] = @next_id
-    @by_id[@next_id] = Family(name, listed)
+    @by_id[@next_id] = Family(name, texts)
     @next_id += 1
   }
 
   @list = list
+}
+
+pub fn Families.note_bucket(edit self, id: FamilyId) { @bucketed.add(id) }
+
+// Names a bucket, as in "edge@3". The id alone tells it from the others, so the name is cut down to
+// what a command line can always hold.
+pub fn Families.bucket_label(self, id: FamilyId) -> Text {
+  "{@by_id[id].name.cut('\0').0.first_bytes(40)}@{id}"
+}
+
+// Only a bucket that outlasts its list can be named, so a new list changes no answer.
+pub fn Families.bucket_named(self, label: Str) -> FamilyId? {
+  id = try FamilyId.of(try (try label.cut_last('@').1).to_int())
+  if @bucketed.has(id) and @bucket_label(id) == label { id } else { none }
 }
 
 fn listed_by_family(list: FamilyList) -> Map<Text, Set<Text>> {

@@ -1,8 +1,8 @@
 // Commands on a table whose defects have families.
 import server/scenarios { CommandResult, run_command, write_file }
 import ./helpers {
-  contents_of, failure, give_families, header, lines_of, output, rows_of, sample, with_empty_table,
-  with_sample_table, with_table,
+  contents_of, failure, flip_bit, give_families, header, lines_of, output, rows_of, sample,
+  with_empty_table, with_sample_table, with_table,
 }
 
 const list_header = "value,family\n"
@@ -97,4 +97,141 @@ test "an unknown family is refused, as other is until there's a list" with scena
     expect run_command("t delete line.family=rim") == failure(1, "line has no family named rim")
     expect rows_of("t query") == lines_of(sample)
   })
+}
+
+const mixed = """
+  1,2027-01-04,chip
+  1,2027-01-04,crack
+  1,2027-01-04,smear
+  1,2027-01-04,dent
+  1,2027-01-04,mura
+  1,2027-01-05,crack
+
+  """
+
+// The blocks hold edge, surface and other on one day, and edge on the next.
+fn with_family_table(scene: fn()) {
+  with_empty_table(() => {
+    _ = give_families("chip,edge crack,edge smear,surface haze,surface")
+    _ = output("t regroup --to defect:family")
+    _ = output("t insert", header + mixed)
+    scene()
+  })
+}
+
+fn blocks_read(terms: Str) -> Text { run_command("t query {terms} --count --explain").stderr }
+
+test "only the first list changes what's offered" with scenarios {
+  with_sample_table(() => {
+    expect run_command("u create a:text:4 --by a:exact,family")
+      == failure(1, "a grain of a is one of: exact")
+    _ = give_families("chip,edge")
+    expect output("t advise").contains("line:1 day:day defect:family")
+    expect run_command("t offer defect:family,exact").exit_code == 1
+    _ = output("t offer defect:exact")
+    _ = give_families("chip,rim")
+    expect not output("t advise").contains("family")
+  })
+}
+
+test "each family is one bucket, and rows keep their own texts" with scenarios {
+  with_family_table(() => {
+    expect rows_of("t query") == lines_of(mixed)
+    expect output("t blocks") == """
+      block  rows  combination
+          0     2  line=1 day=2027-01-04 defect.bucket=edge@2
+          1     1  line=1 day=2027-01-04 defect.bucket=surface@3
+          2     2  line=1 day=2027-01-04 defect.bucket=other@1
+          3     1  line=1 day=2027-01-05 defect.bucket=edge@2
+
+      """
+  })
+}
+
+test "a family of one text keeps that text's blocks" with scenarios {
+  with_sample_table(() => {
+    _ = give_families("chip,edge dent,impact")
+    expect output("t regroup --to defect:family").contains(" in 0 steps")
+  })
+}
+
+test "a block is only read if the terms name some of its texts, and not all" with scenarios {
+  with_family_table(() => {
+    for (terms, read) in [
+      ("day=2027-01-04", 0),
+      ("defect.family=edge defect.family=other", 0),
+      ("defect=chip defect=crack", 0),
+      ("defect=chip", 2),
+      ("defect=mura defect=dent", 1),
+      ("defect=toolong", 0),
+    ] {
+      expect blocks_read(terms) == "read {read} of 4 blocks\n"
+    }
+
+    expect output("t delete defect=chip") == "deleted 1 row: 0 blocks freed unread, 2 read\n"
+    expect rows_of("t query") == lines_of(mixed).filter(row => not row.ends_with("chip"))
+  })
+}
+
+test "the terms may name all of an earlier list's bucket together" with scenarios {
+  with_family_table(() => {
+    _ = give_families("chip,impact dent,impact smear,surface haze,surface")
+    for (terms, read) in [
+      ("defect.family=impact", 3),
+      ("defect.family=impact defect=crack", 1),
+      ("defect.family=other", 3),
+      ("defect.family=other defect=dent", 2),
+      ("defect.family=other defect.family=impact", 0),
+    ] {
+      expect blocks_read(terms) == "read {read} of 4 blocks\n"
+    }
+  })
+}
+
+test "what a check names drops the damaged block, whatever list has come since" with scenarios {
+  (id, lost) = each((0, "chip crack"), (2, "dent mura"))
+  with_family_table(() => {
+    flip_bit("t/pages", id * 90)
+    report = run_command("t check").stdout
+    _ = give_families("chip,surface smear,edge dent,edge")
+    expect run_command("t check").stdout == report
+
+    terms = (report.cut('(').1 else panic("a block is damaged")).trim_suffix(")\n")
+    expect output("t delete {terms}") == "deleted 2 rows: 1 block freed unread, 0 read\n"
+    expect rows_of("t query")
+      == lines_of(mixed).filter(row => not lost.words().any(text => row.ends_with("04,{text}")))
+
+    _ = give_families("")
+    expect output("t delete {terms}").starts_with("deleted 0 rows")
+  })
+}
+
+test "a bucket's term has to be just as it was printed" with scenarios {
+  with_family_table(() => {
+    for label in ["edge", "surface@2", "edge@3", "edge@02", "@2", "edge@-2", "edge@9"] {
+      expect run_command("t delete defect.bucket={label}")
+        == failure(1, "defect has no bucket named {label}")
+    }
+  })
+}
+
+fn expect_bucket_named(name: Str) {
+  with_empty_table(() => {
+    cell = "\"{name.replace("\"", "\"\"")}\""
+    _ = output("t families defect", "{list_header}a,{cell}\nb,{cell}")
+    _ = output("t regroup --to defect:family")
+    _ = output("t insert", header + "1,2027-01-04,a")
+    (_, some(terms)) = output("t blocks").lines()[1].cut_text("  1  ") else panic("it has a row")
+    expect output("t delete {terms}") == "deleted 1 row: 1 block freed unread, 0 read\n"
+  })
+}
+
+type FamilyName = Text where not it.is_empty()
+
+test "whatever a family is called, its block's terms drop it" (name: FamilyName) with scenarios {
+  expect_bucket_named(name)
+}
+
+test "so do those of one whose name is awkward on a command line" with scenarios {
+  expect_bucket_named(each<Text>(" ", "a=b@1", "it's", "\r\n", "a\0b", "é".repeat(99)))
 }

@@ -2,15 +2,17 @@
 import ./columns { Column, Row, Value }
 import ./combinations { Bucket, belongs }
 import ./definition { Definition }
-import ./families { Families, no_families }
+import ./families { Families, Family, FamilyId, no_families }
 import ./problems { refusal }
 import ./spans { Span }
 
-// A row meets a condition if its value is in any of the choices. `families` are the column's.
+// A row meets a condition if its value is in any of the choices. `families` are the column's, and
+// `is_covered` says which of them the choices name in full, since that's too slow to ask per block.
 pub type Condition {
   pub readonly column: Size,
   pub readonly choices: List<Span>,
   pub readonly families: Families,
+  is_covered: Map<FamilyId, Bool>,
 }
   // The choices are in order, so that one pass can tell whether they leave a gap.
   claim every later in 0..@choices.size {
@@ -24,7 +26,27 @@ fn start_of(span: Span) -> Int {
 pub fn Condition.new(column: Size, choices: [Span], families: Families = no_families) -> Condition {
   claim result.column == column and is_permutation(result.choices, choices)
 
-  Condition { column, choices: choices.sorted_by(start_of), families }
+  var is_covered = Map<FamilyId, Bool>()
+  for id, family in families.by_id { is_covered[id] = names_all_of(family, choices, families) }
+  Condition { column, choices: choices.sorted_by(start_of), families, is_covered }
+}
+
+fn names_all_of(family: Family, choices: [Span], families: Families) -> Bool {
+  if not family.is_other() {
+    return family.listed.all(text => names(text, choices, families))
+  }
+
+  // Only some list's `other` has the texts that no list has. What it lacks has to be named too.
+  choices.any(choice => {
+    choice is :family(id)
+      and families.by_id.get(id) is some(chosen)
+      and chosen.is_other()
+      and chosen.listed.all(text => family.listed.has(text) or names(text, choices, families))
+  })
+}
+
+fn names(text: Str, choices: [Span], families: Families) -> Bool {
+  choices.any(choice => choice.has(:text(text.bytes), families))
 }
 
 // A row matches a filter if it meets all of the conditions.
@@ -51,7 +73,10 @@ pub fn Filter.parse(terms: [Text], definition: Definition) -> Filter {
       )
     }
 
-    spans = written.map(choice => choice.span())
+    // A text that no row has room for isn't one that `other` may hold.
+    spans = written
+      .map(choice => choice.span())
+      .filter(span => span is not :text(text) or definition.columns[column].has_room_for(text))
     conditions.push(Condition(column, spans, definition.columns[column].families))
   }
 
@@ -63,6 +88,13 @@ fn parse_term(term: Str, definition: Definition) -> (Size, Choice) {
   if subject.strip_suffix(".family") is some(name) {
     column = definition.column_named(name)
     return (column, :closed(family_span(wanted, definition.columns[column])))
+  }
+
+  if subject.strip_suffix(".bucket") is some(name) {
+    column = definition.column_named(name)
+    id = definition.columns[column].families.bucket_named(wanted)
+      else fail refusal("{name} has no bucket named {wanted}")
+    return (column, :closed(:family(id)))
   }
 
   column = definition.column_named(subject)
@@ -138,7 +170,11 @@ spec fn Condition.accepts_all(self, span: Span) -> Bool {
 fn Condition.covers(self, span: Span) -> Bool {
   claim result == @accepts_all(span)
 
-  :range(low, high) = span else return @choices.any(choice => choice.covers(span, @families))
+  (low, high) = match span {
+    :range(low, high) => (low, high)
+    :text(text) => return names(text, @choices, @families)
+    :family(id) => return @is_covered[id]
+  }
 
   var next = low
   for done, choice in @choices {

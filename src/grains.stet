@@ -1,23 +1,24 @@
 // A grain cuts a column's values into buckets, such as days or weeks.
 import time
-import ./columns { Column, Kind, Value }
-import ./families { Families, no_families }
+import ./columns { Column, Value }
+import ./families { Families, family_of, no_families }
 import ./problems { refusal }
 import ./spans { Span }
 
 pub type Width = Int where it >= 1
 
 // A week starts on Monday. The buckets of a width start at its multiples.
-pub type Grain = exact | width(Width) | day | week | month | quarter | year
+pub type Grain = exact | family | width(Width) | day | week | month | quarter | year
 
 const first_day = -719_528  // 0000-01-01
 const last_day = 2_932_896  // 9999-12-31
 
 // The grains that a column offers unless its table lists others, finest first.
-pub fn usual_grains(kind: Kind) -> List<Grain> {
-  match kind {
+pub fn usual_grains(column: Column) -> List<Grain> {
+  match column.kind {
     :number => [:width(1)]
     :date => [:day, :week, :month, :quarter, :year]
+    :text(_) if column.families.has_list() => [:exact, :family]
     :text(_) => [:exact]
   }
 }
@@ -29,7 +30,7 @@ pub fn Grain.parse(text: Str, column: Column) -> Grain {
     return :width(width)
   }
 
-  grains = usual_grains(column.kind)
+  grains = usual_grains(column)
   grains.first_where(grain => grain.label() == text) else {
     names = grains.map(grain => grain.label()).join(", ")
     fail refusal("a grain of {column.name} is one of: {names}")
@@ -46,6 +47,7 @@ pub fn Grain.label(self) -> Text {
 pub fn Grain.breadth(self) -> Width {
   match self {
     :exact | :day => 1
+    :family => Int.max_value()
     :width(width) => width
     :week => 7
     :month => 31
@@ -60,11 +62,15 @@ pub fn Grain.bucket_of(self, value: Value, families: Families = no_families) -> 
 
   number = match value {
     :number(number) => number
-    :text(bytes) => return :text(bytes.utf8() else panic("only UTF-8 is stored"))
+    :text(bytes) => {
+      text = bytes.utf8() else panic("only UTF-8 is stored")
+      if self is not :family { return :text(text) }
+      return Span.of_family(families.ids[family_of(text, families.list)], families)
+    }
   }
 
   match self {
-    :exact | :day => :range(number, number)
+    :exact | :family | :day => :range(number, number)
     :width(width) => multiples_around(number, width)
     :week => week_around(number)
     :month => months_around(number, 1)

@@ -38,7 +38,7 @@ fn expect_own_bucket(grain: Grain, number: Int) {
 }
 
 test "no day is in two buckets" (day: time.DayNumber) {
-  for grain in usual_grains(:date) { expect_own_bucket(grain, day) }
+  for grain in usual_grains(Column.parse("d:date")) { expect_own_bucket(grain, day) }
 }
 
 test "in the 400 years after which the calendar repeats, each bucket starts where the last ended" {

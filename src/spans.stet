@@ -72,6 +72,6 @@ pub fn Span.label(self, column: Column) -> Text {
     :range(low, high) if low == high => column.format_number(low)
     :range(low, high) => "{column.format_number(low)}..{column.format_number(high)}"
     :text(text) => text
-    :family(id) => column.families.by_id[id].name
+    :family(id) => column.families.bucket_label(id)
   }
 }

@@ -330,8 +330,10 @@ pub fn Writer.offer(edit self, declaration: Str) {
 pub fn Writer.replace_families(edit self, column: Size, take list: FamilyList) {
   claim if succeeds { Writer.commit returned _ }
 
+  @store.catalog.note_buckets()
   @store.catalog.definition.replace_families(column, list)
   @commit(rows_gained: 0)
+  @store.pages = Pages(@store.catalog.definition)
 }
 
 // From now on, rows are added under this grouping.
