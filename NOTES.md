@@ -87,7 +87,7 @@ None.
   step is harmless. After several, blocks that they had reused fail their checksums.
 - The term that `blocks` and `check` print for a family's bucket never comes to name other texts,
   and keeps the name that the family had when the bucket was made. Once a regrouping has finished,
-  those of the buckets that the latest list doesn't have are refused.
+  the term of a bucket that no block has any more is refused.
 - No term can name by itself a text that has a NUL. If it has a bucket to itself, `blocks` and
   `check` print its term with a colon in place of `=`, which is refused, so leave it out and delete
   by the other attributes.

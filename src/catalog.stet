@@ -4,7 +4,9 @@
 // them behind.
 import bytes { Bytes }
 import ./block_map { Block, BlockId, BlockMap }
+import ./combinations { Combination, regrouped }
 import ./definition { Definition, Grouping }
+import ./families { FamilyList }
 import ./frames { Frame }
 import ./problems { Damage, damage }
 
@@ -56,6 +58,27 @@ pub fn Catalog.extent(self) -> Size {
   var extent = @map.extent()
   for id in @last_released { extent = max(extent, id + 1) }
   extent
+}
+
+pub fn Catalog.is_regrouped(self, combination: Combination) -> Bool {
+  combination == regrouped(combination, @definition, @grouping)
+}
+
+pub spec fn Catalog.is_all_regrouped(self) -> Bool {
+  every _, block in @map.blocks { @is_regrouped(block.combination) }
+}
+
+pub fn Catalog.replace_families(edit self, column: Size, take list: FamilyList) {
+  @note_buckets()
+  @definition.replace_families(column, list)
+  if @map.blocks.any((_, block) => not @is_regrouped(block.combination)) { @is_regrouping = true }
+}
+
+// The buckets that no block has any more needn't outlast the next list.
+pub fn Catalog.finish_regrouping(edit self) {
+  @is_regrouping = false
+  for edit column in @definition.columns { column.families.forget_buckets() }
+  @note_buckets()
 }
 
 // Returns the contents of a new catalog file.
@@ -143,7 +166,7 @@ pub fn Catalog.recover(file: [u8]) -> Catalog {
 }
 
 // Has the columns keep each family that's a block's bucket, whatever list comes next.
-pub fn Catalog.note_buckets(edit self) {
+fn Catalog.note_buckets(edit self) {
   for _, block in @map.blocks {
     for bucket in block.combination {
       if bucket.span is :family(id) { @definition.columns[bucket.column].families.note_bucket(id) }

@@ -39,7 +39,8 @@ pub fn Family.overlaps(self, second: Family) -> Bool {
 }
 
 // `ids` has the latest list's families by name, and is empty until there's a list. `bucketed` has
-// those that a block has had as its bucket, which outlast their list.
+// those that a block has had as its bucket since a regrouping last finished. They outlast their
+// list.
 pub type Families {
   pub readonly list: FamilyList = Map(),
   pub readonly ids: Map<Text, FamilyId> = Map(),
@@ -77,6 +78,8 @@ pub fn Families.replace(edit self, take list: FamilyList) {
 }
 
 pub fn Families.note_bucket(edit self, id: FamilyId) { @bucketed.add(id) }
+
+pub fn Families.forget_buckets(edit self) { @bucketed.clear() }
 
 // Names a bucket, as in "edge@3". The id alone tells it from the others, so the name is cut down to
 // what a command line can always hold.

@@ -2,7 +2,7 @@
 import server/scenarios { CommandResult, run_command, write_file }
 import ./helpers {
   contents_of, failure, flip_bit, give_families, header, lines_of, output, rows_of, sample,
-  with_empty_table, with_sample_table, with_table,
+  status_of, with_empty_table, with_sample_table, with_table,
 }
 
 const list_header = "value,family\n"
@@ -234,4 +234,78 @@ test "whatever a family is called, its block's terms drop it" (name: FamilyName)
 
 test "so do those of one whose name is awkward on a command line" with scenarios {
   expect_bucket_named(each<Text>(" ", "a=b@1", "it's", "\r\n", "a\0b", "é".repeat(99)))
+}
+
+test "a new list starts a regrouping just if some block's bucket is no longer a family"
+    with scenarios {
+  (list, to_move) = each(
+    ("haze,surface chip,edge crack,edge smear,surface", ""),
+    ("chip,surface crack,surface smear,rim haze,rim dent,other", ""),
+    ("chip,edge crack,edge smear,surface haze,surface pit,hole", " (regrouping, 1 block to move)"),
+    ("chip,edge crack,edge smear,edge haze,edge", " (regrouping, 3 blocks to move)"),
+    ("", " (regrouping, 4 blocks to move)"),
+  )
+  with_family_table(() => {
+    before = output("t blocks")
+    _ = give_families(list)
+    expect status_of("grouping") == "line:1 day:day defect:family{to_move}"
+    expect output("t blocks") == before
+
+    if not to_move.is_empty() { _ = output("t regroup") }
+    expect status_of("grouping") == "line:1 day:day defect:family"
+    expect rows_of("t query") == lines_of(mixed)
+  })
+}
+
+test "a list that comes back finds its buckets again" with scenarios {
+  with_family_table(() => {
+    _ = give_families("chip,impact")
+    _ = give_families("chip,edge crack,edge smear,surface haze,surface")
+    _ = output("t insert", header + "1,2027-01-04,chip\n1,2027-01-04,pit")
+    expect status_of("blocks") == "4"
+    expect output("t regroup").starts_with("regrouped to line:1 day:day defect:family in 0 steps")
+  })
+}
+
+test "earlier lists don't pile up, and a forgotten bucket's term names no other" with scenarios {
+  with_family_table(() => {
+    size_before = contents_of("t/catalog").size
+    for round in 0..20 {
+      _ = give_families("chip,edge crack,edge t{round},edge")
+      _ = output("t regroup")
+    }
+
+    expect contents_of("t/catalog").size < 2 * size_before
+    expect run_command("t delete defect.bucket=edge@2")
+      == failure(1, "defect has no bucket named edge@2")
+  })
+}
+
+test "types are grouped, reclassified, advised on and deleted by family" with scenarios {
+  options = "--by day:day,week --by defect --page-size 56 --block-pages 1"
+  with_table("t create day:date defect:text:8 {options}", () => {
+    write_file(
+      "families.csv",
+      list_header + "chip,edge\ncrack,edge\nscratch,surface\nsmear,surface\n",
+    )
+    expect output("t families defect families.csv") == "defect has 3 families\n"
+    expect output("t regroup --to defect:family")
+      == "regrouped to day:day defect:family in 0 steps: waste 0.0%\n"
+
+    rows = "chip chip chip crack scratch smear scratch dent mura mura".words()
+        .map(defect => "2027-01-04,{defect}\n")
+      + "crack scratch smear mura".words().map(defect => "2027-01-05,{defect}\n")
+    expect output("t insert", "day,defect\n" + rows.join("")) == "inserted 14 rows\n"
+    expect give_families("chip,impact crack,impact dent,impact scratch,surface")
+      == "defect has 3 families\n"
+    expect output("t offer day:day") == ""
+    expect output("t advise --waste-limit 50") == """
+      grouping               combinations  blocks  waste
+      day:day defect:exact             10      10  65.0%
+      day:day defect:family             6       7  50.0%  current, recommended
+
+      """
+    expect output("t delete defect.family=impact")
+      == "deleted 6 rows: 2 blocks freed unread, 2 read\n"
+  })
 }

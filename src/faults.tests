@@ -5,8 +5,8 @@ import server/scenarios {
   check_all_or_nothing, check_concurrent, power_loss, run_command, start_command, write_file,
 }
 import ./helpers {
-  create_defects, header, lines_of, output, rows_of, sample, status_of, with_sample_table,
-  with_table_by_line,
+  create_defects, give_families, header, lines_of, output, rows_of, sample, status_of,
+  with_sample_table, with_table_by_line,
 }
 
 test "whatever fails, an insert happens whole or not at all" with scenarios {
@@ -170,5 +170,76 @@ test "an insert that's saved doesn't look failed when nobody reads its report" w
     process.close_output()
     expect process.wait_for_exit(10s) == 0
     expect_rows(sample + extra)
+  })
+}
+
+// The sample's dents are in other, and its chips in edge.
+fn with_sample_by_family(options: Str, scene: fn()) {
+  with_sample_table(() => {
+    _ = give_families("chip,edge crack,edge")
+    _ = output("t regroup --to defect:family {options}")
+    scene()
+  })
+}
+
+const one_family = "chip,impact dent,impact"
+
+test "whatever fails, a new list happens whole or not at all, with its regrouping" with scenarios {
+  with_sample_by_family(each("", "--step-size 1 --steps 3"), () => {
+    check_all_or_nothing(
+      "t families defect",
+      input: "value,family\nchip,impact\ndent,impact",
+      reads: [
+        "t families defect --show",
+        "t status",
+        "t blocks",
+        "t query defect=dent",
+        "t query defect.family=other",
+      ],
+      ignored_files: ["t/pages", "t/catalog"],
+    )
+  })
+}
+
+test "whatever fails, a regrouping to a new list loses and repeats no row" with scenarios {
+  set_time_limit(120s)
+  with_sample_by_family("", () => {
+    _ = give_families(one_family)
+    _ = simulate(() => run_command("t regroup --step-size 4"))
+    power_loss()
+    expect_rows(sample)
+    expect rows_of("t query defect.family=impact") == lines_of(sample)
+  })
+}
+
+test "a regrouping that's running finishes by the latest list and offer" with scenarios {
+  with_sample_by_family("--steps 0", () => {
+    (report, rivals) = sim.pause_at_file_operation(
+      each(40..60),
+      1s,
+      () => output("{regroup} --to line:10"),
+      _ => tasks.map(["t families defect", "t offer day:week"], command => {
+        output(command, "value,family\nchip,impact\ndent,impact")
+      }),
+    )
+    expect rivals is not none
+    expect report.starts_with("regrouped to line:10 day:week defect:family in")
+    expect report.ends_with("waste 37.5%\n") and not status_of("grouping").contains("regrouping")
+    expect output("t blocks").lines()[1..].all(line => line.contains("defect.bucket=impact@"))
+    expect_rows(sample)
+  })
+}
+
+test "a new list and another command act as if one ran after the other" with scenarios {
+  rival = each(
+    "t insert more.csv",
+    "t delete defect.family=other",
+    "t query defect.family=other",
+    "t offer defect:family",
+  )
+  with_sample_by_family("", () => {
+    write_file("more.csv", header + extra)
+    write_file("list.csv", "value,family\ndent,impact")
+    check_concurrent("t families defect list.csv", rival, reads: ["t query", "t status", "t check"])
   })
 }

@@ -2,7 +2,6 @@
 // step both releases some blocks and adds their rows to others, so each row is always in just one.
 import ./block_map { BlockId }
 import ./catalog { Catalog }
-import ./combinations { Combination, regrouped }
 import ./pages { Contents }
 import ./store { Writer }
 
@@ -14,7 +13,7 @@ pub fn carry_on(edit writer: Writer, step_size: StepSize, max_steps: Size?) -> S
   proved require writer.is_idle()
 
   // It's only called done once every block has the new grouping's buckets.
-  claim before Writer.finish_regrouping(finishing) { is_all_regrouped(finishing.store.catalog) }
+  claim before Writer.finish_regrouping(finishing) { finishing.store.catalog.is_all_regrouped() }
 
   var queue = List<BlockId>(), steps: Size = 0
   loop {
@@ -31,21 +30,13 @@ pub fn carry_on(edit writer: Writer, step_size: StepSize, max_steps: Size?) -> S
   }
 }
 
-fn is_regrouped(combination: Combination, catalog: Catalog) -> Bool {
-  combination == regrouped(combination, catalog.definition, catalog.grouping)
-}
-
-spec fn is_all_regrouped(catalog: Catalog) -> Bool {
-  every _, block in catalog.map.blocks { is_regrouped(block.combination, catalog) }
-}
-
 // Returns the blocks of other groupings. Once there are none, it returns those that lie beyond the
 // room that the table needs, since moving them into the holes lets the file shrink.
 pub fn blocks_to_move(catalog: Catalog) -> List<BlockId> {
-  claim if result.is_empty() { is_all_regrouped(catalog) }
+  claim if result.is_empty() { catalog.is_all_regrouped() }
 
   ids = catalog.map.ids()
-  misplaced = ids.filter(id => not is_regrouped(catalog.map.blocks[id].combination, catalog))
+  misplaced = ids.filter(id => not catalog.is_regrouped(catalog.map.blocks[id].combination))
 
   // The queue is taken from its end, and emptying the lowest blocks first leaves the fewest to
   // move.

@@ -330,8 +330,7 @@ pub fn Writer.offer(edit self, declaration: Str) {
 pub fn Writer.replace_families(edit self, column: Size, take list: FamilyList) {
   claim if succeeds { Writer.commit returned _ }
 
-  @store.catalog.note_buckets()
-  @store.catalog.definition.replace_families(column, list)
+  @store.catalog.replace_families(column, list)
   @commit(rows_gained: 0)
   @store.pages = Pages(@store.catalog.definition)
 }
@@ -344,7 +343,7 @@ pub fn Writer.start_regrouping(edit self, take grouping: Grouping) {
 }
 
 pub fn Writer.finish_regrouping(edit self) {
-  @store.catalog.is_regrouping = false
+  @store.catalog.finish_regrouping()
   @commit(rows_gained: 0)
 }
 
