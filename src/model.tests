@@ -1,8 +1,10 @@
 // Runs generated commands on the real program and on a plain list of records, and compares them.
 // The model calls none of the engine's code.
 import time
-import server/scenarios { run_command }
-import ./helpers { lines_of, open_ranges_refusal, output, status_of, with_table }
+import server/scenarios { CommandResult, run_command }
+import ./helpers {
+  failure, give_families, lines_of, open_ranges_refusal, output, status_of, with_table,
+}
 
 // With few values, records often share a combination.
 table Line  | number: Int {
@@ -26,7 +28,23 @@ table Day       | text: Str {
   new_years_day | "2028-01-01"
 }
 
-type Defect = dent | chip
+type Defect = dent | chip | crack | mura
+type Family = edge | surface | other
+
+// Each defect's family, if it's listed.
+type Listing = [Family?; 4]
+
+// Stands for all the texts that are in no record and no list.
+const unheard_of = 4
+
+fn Family.defects(self, listing: Listing) -> List<Int> {
+  List.filled_by(unheard_of + 1, at => Int(at)).filter(defect => family_of(defect, listing) == self)
+}
+
+fn family_of(defect: Int, listing: Listing) -> Family {
+  if defect == unheard_of { :other } else { listing[defect] else :other }
+}
+
 type Panel = Int where 0 <= it <= 2
 data Record { line: Line, day: Day, defect: Defect, panel: Panel }
 
@@ -67,6 +85,7 @@ type Term =
   | days_from(Day)
   | days_up_to(Day)
   | defect(Defect)
+  | family(Family)
   | panel(Panel)
   | panels_from(Panel)
   | panels_up_to(Panel)
@@ -86,6 +105,7 @@ fn Term.text(self) -> Text {
     :days_from(day) => "day={day.text}.."
     :days_up_to(day) => "day=..{day.text}"
     :defect(defect) => "defect={defect}"
+    :family(family) => "defect.family={family}"
     :panel(panel) => "panel={panel}"
     :panels_from(panel) => "panel={panel}.."
     :panels_up_to(panel) => "panel=..{panel}"
@@ -96,10 +116,10 @@ fn Term.text(self) -> Text {
   }
 }
 
-// The values that a term names, or that a block may hold.
+// Values that a term names.
 data Values { field: Field, low: Int, high: Int }
 
-fn Term.values(self) -> Values {
+fn Term.values(self, listing: Listing) -> List<Values> {
   (field, low, high): (Field, Int, Int) = match self {
     :line(line) => (:line, line.number, line.number)
     :lines_from(line) => (:line, line.number, Int.max_value())
@@ -108,6 +128,8 @@ fn Term.values(self) -> Values {
     :days_from(day) => (:day, day.number(), Int.max_value())
     :days_up_to(day) => (:day, Int.min_value(), day.number())
     :defect(defect) => (:defect, Int(defect), Int(defect))
+    :family(family) => return family.defects(listing)
+      .map(defect => Values { field: :defect, low: defect, high: defect })
     :panel(panel) => (:panel, panel, panel)
     :panels_from(panel) => (:panel, panel, Int.max_value())
     :panels_up_to(panel) => (:panel, Int.min_value(), panel)
@@ -115,60 +137,80 @@ fn Term.values(self) -> Values {
     :week_of(day) => (:day, monday_of(day.number()), monday_of(day.number()) + 6)
   }
 
-  Values { field, low, high }
+  [Values { field, low, high }]
+}
+
+fn Model.named(self, terms: [Term]) -> List<Values> {
+  terms.flat_map(term => term.values(@listing))
 }
 
 fn is_named(named: [Values], field: Field, value: Int) -> Bool {
   named.any(values => values.field == field and values.low <= value <= values.high)
 }
 
-fn matches(terms: [Term], record: Record) -> Bool {
-  named = terms.map(term => term.values())
+fn matches(named: [Values], record: Record) -> Bool {
   named.all(values => is_named(named, values.field, record.value(values.field)))
 }
 
 // The column that has both NAME=A.. and NAME=..B with A at most B + 1. A command has too few terms
 // for there to be two.
-fn refused_field(terms: [Term]) -> Field? {
-  named = terms.map(term => term.values())
+fn refused_field(named: [Values]) -> Field? {
   starts = named.filter(values => values.high == Int.max_value())
   ends = named.filter(values => values.low == Int.min_value())
   starts.first_where(a => ends.any(b => a.field == b.field and a.low <= b.high + 1))?.field
 }
 
+fn Model.refusal(self, terms: [Term]) -> CommandResult? {
+  for term in terms {
+    if term is :family(family) and (not @has_list or family.defects(@listing).is_empty()) {
+      return failure(1, "defect has no family named {family}")
+    }
+  }
+
+  refused_field(@named(terms)).map(field => open_ranges_refusal(field.name))
+}
+
 fn words(terms: [Term]) -> Text { terms.map(term => term.text()).join(" ") }
 
 // A block as the `blocks` command lists it.
-data Listed { rows: Int, buckets: List<Values> }
+data Listed { rows: Int, terms: Text, buckets: List<Bucket> }
+data Bucket { field: Field, values: List<Int> }
 
-fn listed_blocks() -> List<Listed> {
+fn Model.listed_blocks(edit self) -> List<Listed> {
   output("t blocks").lines()[1..].map(line => {
     cells = line.words().list()
     Listed {
       rows: cells[1].to_int() else panic("it's a count"),
-      buckets: cells[2..].map(parse_bucket),
+      terms: cells[2..].join(" "),
+      buckets: cells[2..].map(cell => @parse_bucket(cell)),
     }
   })
 }
 
-fn parse_bucket(text: Str) -> Values {
+fn Model.parse_bucket(edit self, text: Str) -> Bucket {
   (name, some(range)) = text.cut('=') else panic("it's NAME=VALUES")
+  if name == "defect.bucket" {
+    // The blocks are listed after each action, so a label that's new is of the latest list.
+    family = Family.from_name(range.cut('@').0) else panic("it's a family")
+    return Bucket { field: :defect, values: @labels.get_or_insert(range, family.defects(@listing)) }
+  }
+
   field = Field.from_name(name) else panic("it's a column")
   (low, high) = range.cut_text("..")
-  Values { field, low: field.number(low), high: field.number(high else low) }
+  first = field.number(low)
+  Bucket {
+    field,
+    values: List.filled_by(field.number(high else low) - first + 1, at => first + at),
+  }
 }
 
 type Share = nothing | part | everything
 
 // How much of what the block may hold is named, which it finds by trying each value.
-fn Listed.share_named(self, terms: [Term]) -> Share {
-  named = terms.map(term => term.values())
+fn Listed.share_named(self, named: [Values]) -> Share {
   shares: List<Share> = named.map(values => {
     bucket = @buckets.first_where(bucket => bucket.field == values.field) else return Share.part
-    hits = List.filled_by(
-      bucket.high - bucket.low + 1,
-      at => is_named(named, bucket.field, bucket.low + at),
-    )
+    hits = bucket.values.map(value => is_named(named, bucket.field, value))
     if not hits.has(true) { :nothing } else if hits.has(false) { :part } else { :everything }
   })
 
@@ -209,7 +251,8 @@ fn Layout.grains(self, places: Places) -> List<Text> {
 }
 
 // Returns a number that two values share just when they're in the same bucket.
-fn bucket_number(grain: Str, value: Int) -> Int {
+fn bucket_number(grain: Str, value: Int, listing: Listing) -> Int {
+  if grain == "family" { return Int(family_of(value, listing)) }
   if grain.to_int() is some(width) { return value.floor_div(width) }
   date = time.Date.from_day_number(value)
   match grain {
@@ -224,11 +267,11 @@ fn bucket_number(grain: Str, value: Int) -> Int {
 // The table as it should be under a grouping.
 data Outcome { places: Places, combinations: Int, block_rows: List<Int>, empty: Int, slots: Int }
 
-fn Layout.outcome(self, places: Places, records: [Record]) -> Outcome {
+fn Layout.outcome(self, places: Places, records: [Record], listing: Listing) -> Outcome {
   var sizes = Map<List<Int>, Int>()
   for record in records {
     sizes.increment(List.filled_by(places.size, at => {
-      bucket_number(@offers[at].grains[places[at]], record.value(@offers[at].field))
+      bucket_number(@offers[at].grains[places[at]], record.value(@offers[at].field), listing)
     }))
   }
 
@@ -265,11 +308,26 @@ type Action =
   | regroup(u8, Few)
   | follow_advice(Limit)
   | offer(u8, u8)
+  | reclassify(Listing)
+  | carry_on
+  | drop_combination(u8)
 
 type Actions = List<(Action, Terms)> where it.size <= 8
 
-// `grouping` has the grains that were last chosen, as in "day:week".
-data Model { layout: Layout, grouping: List<Text>, records: List<Record> = [] }
+// `grouping` has the grains that were last chosen, as in "day:week". `labels` has the defects of
+// each family's bucket that has been seen.
+data Model {
+  layout: Layout,
+  grouping: List<Text>,
+  records: List<Record> = [],
+  has_list: Bool = false,
+  listing: Listing = [none; 4],
+  labels: Map<Text, List<Int>> = Map(),
+}
+
+fn Model.new(layout: Layout) -> Model {
+  Model { layout, grouping: layout.grains(layout.offered()[0]) }
+}
 
 fn Model.act(edit self, action: Action) {
   match action {
@@ -282,11 +340,65 @@ fn Model.act(edit self, action: Action) {
     :start_regrouping(choice, size) => _ = @regroup(choice, "--step-size {size} --steps 2")
     :regroup(choice, size) => {
       places = @regroup(choice, "--step-size {size}")
-      @expect_grouped(@layout.outcome(places, @records))
+      @expect_grouped(@layout.outcome(places, @records, @listing))
     }
     :follow_advice(limit) => @expect_advice_followed(limit)
     :offer(attribute, picks) => @offer(Int(attribute) % @layout.offers.size, picks)
+    :reclassify(listing) => @reclassify(listing)
+    :carry_on => @carry_on()
+    :drop_combination(choice) => @drop_combination(choice)
   }
+
+  _ = @listed_blocks()
+}
+
+fn is_regrouping() -> Bool { status_of("grouping").contains("regrouping") }
+
+fn Model.reclassify(edit self, listing: Listing) {
+  at = @layout.offers.find_where(offer => offer.field is :defect) else return
+  blocks = @listed_blocks()
+  was_regrouping = is_regrouping()
+
+  families =
+    Family.all.map(family => family.defects(listing)).filter(defects => not defects.is_empty())
+  lines = Defect.all.filter_map(defect => listing[Int(defect)].map(family => "{defect},{family}"))
+  expect give_families(lines.join(" "))
+    == "defect has {families.size.with_noun("family", "families")}\n"
+  if not @has_list { @layout.offers[at].grains = ["exact", "family"] }
+  @has_list = true
+  @listing = listing
+
+  is_behind = @grouping[at] == "defect:family"
+    and blocks.any(block => not families.has(block.buckets[at].values))
+  expect is_regrouping() == (was_regrouping or is_behind)
+  expect @listed_blocks() == blocks
+}
+
+// Whether or not there's a regrouping to carry on, the table then has just its grouping's blocks.
+fn Model.carry_on(edit self) {
+  places = @layout.offered().first_where(places => @layout.grains(places) == @grouping)
+    else panic("the grouping is offered")
+  outcome = @layout.outcome(places, @records, @listing)
+  if is_regrouping() {
+    _ = output("t regroup --step-size 2")
+    @expect_grouped(outcome)
+  } else {
+    expect @listed_blocks().map(block => block.rows).sorted() == outcome.block_rows
+  }
+}
+
+// Deletes by the terms that are printed for a block.
+fn Model.drop_combination(edit self, choice: u8) {
+  blocks = @listed_blocks()
+  if blocks.is_empty() { return }
+  block = blocks[Int(choice) % blocks.size]
+  named = block.buckets.flat_map(bucket => bucket.values.map(value => Values {
+    field: bucket.field,
+    low: value,
+    high: value,
+  }))
+
+  @expect_deleted(block.terms, named)
 }
 
 // Each bit of `picks` says whether to offer one of the grains that the field could.
@@ -295,7 +407,7 @@ fn Model.offer(edit self, at: Int, picks: u8) {
   possible: List<Text> = match field {
     :line | :panel => ["1", "2", "3", "10"]
     :day => ["day", "week", "month", "quarter", "year"]
-    :defect => ["exact"]
+    :defect => if @has_list { ["exact", "family"] } else { ["exact"] }
   }
 
   var grains = List<Text>()
@@ -311,17 +423,21 @@ fn Model.offer(edit self, at: Int, picks: u8) {
 }
 
 fn Model.delete(edit self, terms: [Term]) {
-  if refused_field(terms) is some(field) {
-    expect run_command("t delete {words(terms)}") == open_ranges_refusal(field.name)
+  if @refusal(terms) is some(refusal) {
+    expect run_command("t delete {words(terms)}") == refusal
     return
   }
 
-  shares = listed_blocks().map(block => block.share_named(terms))
-  rows = @records.count(record => matches(terms, record)).with_noun("row", "rows")
+  @expect_deleted(words(terms), @named(terms))
+}
+
+fn Model.expect_deleted(edit self, terms: Str, named: [Values]) {
+  shares = @listed_blocks().map(block => block.share_named(named))
+  rows = @records.count(record => matches(named, record)).with_noun("row", "rows")
   unread = shares.count(share => share is :everything).with_noun("block", "blocks")
-  expect output("t delete {words(terms)}")
+  expect output("t delete {terms}")
     == "deleted {rows}: {unread} freed unread, {shares.count(share => share is :part)} read\n"
-  @records.retain(record => not matches(terms, record))
+  @records.retain(record => not matches(named, record))
 }
 
 fn Model.regroup(edit self, choice: u8, options: Str) -> Places {
@@ -332,14 +448,14 @@ fn Model.regroup(edit self, choice: u8, options: Str) -> Places {
   places
 }
 
-fn Model.expect_grouped(self, outcome: Outcome) {
+fn Model.expect_grouped(edit self, outcome: Outcome) {
   expect status_of("grouping") == @layout.grains(outcome.places).join(" ")
-  expect listed_blocks().map(block => block.rows).sorted() == outcome.block_rows
+  expect @listed_blocks().map(block => block.rows).sorted() == outcome.block_rows
   expect status_of("free blocks") == "0" and status_of("waste").cut(',').0 == outcome.waste()
 }
 
 fn Model.expect_advice_followed(edit self, limit: Limit) {
-  outcomes = @layout.offered().map(places => @layout.outcome(places, @records))
+  outcomes = @layout.offered().map(places => @layout.outcome(places, @records, @listing))
   finest = outcomes
     .filter(outcome => 100 * outcome.empty <= limit * outcome.slots)
     .sorted_by(outcome => (outcome.places.sum(), -outcome.combinations))
@@ -367,15 +483,16 @@ fn Model.expect_advice_followed(edit self, limit: Limit) {
 }
 
 fn Model.expect_answers(self, terms: [Term]) {
-  if refused_field(terms) is some(field) {
+  if @refusal(terms) is some(refusal) {
     for options in ["", "--count"] {
-      expect run_command("t query {words(terms)} {options}") == open_ranges_refusal(field.name)
+      expect run_command("t query {words(terms)} {options}") == refusal
     }
 
     return
   }
 
-  expected = @records.filter(record => matches(terms, record)).map(record => record.text())
+  named = @named(terms)
+  expected = @records.filter(record => matches(named, record)).map(record => record.text())
   printed =
     output("t query {words(terms)}").strip_prefix(header) else panic("a query prints the header")
   expect lines_of(printed) == expected.sorted()
@@ -384,7 +501,7 @@ fn Model.expect_answers(self, terms: [Term]) {
 
 fn expect_agreement(layout: Layout, start: Batch, actions: Actions) {
   with_table(layout.create_command(), () => {
-    var model = Model { layout, grouping: layout.grains(layout.offered()[0]) }
+    var model = Model(layout)
     model.act(:insert(start))
     for (action, terms) in actions {
       model.act(action)
@@ -434,4 +551,45 @@ test "a table by one attribute agrees with a plain list" (start: Batch, actions:
     start,
     actions,
   )
+}
+
+type DefectTerm = one(Defect) | family(Family)
+type DefectTerms = List<DefectTerm> where 1 <= it.size <= 4
+type Rounds = List<(Listing, Batch, Action, DefectTerms, Bool)> where it.size <= 4
+
+// Each round brings a new list, so the blocks come from several.
+test "a table by family agrees with a plain list, whichever lists made its blocks" (
+  first: Listing,
+  start: Batch,
+  rounds: Rounds,
+) with scenarios {
+  set_time_limit(120s)
+  offers = [offer(:line, "10"), offer(:defect, "exact"), offer(:day, "quarter year")]
+  layout = Layout { offers, page_rows: 3, block_pages: 1 }
+  with_table(layout.create_command(), () => {
+    var model = Model(layout)
+    model.act(:reclassify(first))
+    _ = model.regroup(2, "")
+    expect model.grouping[1] == "defect:family"
+    model.act(:insert(start))
+
+    for (listing, batch, action, defects, is_deleted) in rounds {
+      model.act(:reclassify(listing))
+      model.act(:insert(batch))
+      model.act(action)
+      terms: List<Term> = defects.map(term => match term {
+        :one(defect) => Term.defect(defect)
+        :family(family) => Term.family(family)
+      })
+
+      model.expect_answers(terms)
+      if is_deleted { model.delete(terms) }
+      _ = model.listed_blocks()
+      model.expect_answers([])
+      expect output("t check") == "ok\n"
+    }
+
+    model.carry_on()
+    model.act(:follow_advice(100))
+  })
 }
