@@ -4,9 +4,9 @@
 // them behind.
 import bytes { Bytes }
 import ./block_map { Block, BlockId, BlockMap }
-import ./combinations { Combination, regrouped }
+import ./combinations { Bucket, Combination, regrouped }
 import ./definition { Definition, Grouping }
-import ./families { FamilyList }
+import ./families { Family, FamilyList }
 import ./frames { Frame }
 import ./problems { Damage, damage }
 
@@ -68,7 +68,25 @@ pub spec fn Catalog.is_all_regrouped(self) -> Bool {
   every _, block in @map.blocks { @is_regrouped(block.combination) }
 }
 
+spec fn Catalog.family_of(self, bucket: Bucket) -> Family? {
+  :family(id) = bucket.span else return none
+  (try @definition.columns.get(bucket.column)).families.by_id.get(id)
+}
+
 pub fn Catalog.replace_families(edit self, column: Size, take list: FamilyList) {
+  claim identical(@map, old @map) and @grouping == old @grouping
+  claim identical(@definition.columns[column].families.list, old list)
+  claim @is_regrouping == (old @is_regrouping or not @is_all_regrouped())
+
+  // No block's bucket gains or loses a text.
+  claim every _, block in @map.blocks {
+    every bucket in block.combination {
+      if (old self).family_of(bucket) is some(family) {
+        identical(@family_of(bucket), some(family))
+      }
+    }
+  }
+
   @note_buckets()
   @definition.replace_families(column, list)
   if @map.blocks.any((_, block) => not @is_regrouped(block.combination)) { @is_regrouping = true }
@@ -165,10 +183,35 @@ pub fn Catalog.recover(file: [u8]) -> Catalog {
   catalog
 }
 
+spec fn Catalog.has_noted(self, bucket: Bucket) -> Bool {
+  if bucket.span is :family(id) and @definition.columns.get(bucket.column) is some(column) {
+    column.families.bucketed.has(id)
+  }
+}
+
 // Has the columns keep each family that's a block's bucket, whatever list comes next.
 fn Catalog.note_buckets(edit self) {
+  claim every bucket: Bucket { identical(@family_of(bucket), (old self).family_of(bucket)) }
+  claim every _, block in @map.blocks { block.combination.all(bucket => @has_noted(bucket)) }
+
   for _, block in @map.blocks {
-    for bucket in block.combination {
+    invariant every any_bucket: Bucket {
+      identical(@family_of(any_bucket), (old self).family_of(any_bucket))
+    }
+
+    invariant every done, earlier in @map.blocks {
+      _rest.has(done) or earlier.combination.all(noted => @has_noted(noted))
+    }
+
+    spec before = self
+    for at, bucket in block.combination {
+      invariant every any_bucket: Bucket {
+        identical(@family_of(any_bucket), before.family_of(any_bucket))
+          and if before.has_noted(any_bucket) { @has_noted(any_bucket) }
+      }
+
+      invariant block.combination[..at].all(noted => @has_noted(noted))
+
       if bucket.span is :family(id) { @definition.columns[bucket.column].families.note_bucket(id) }
     }
   }

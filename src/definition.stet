@@ -76,13 +76,16 @@ fn parse_grains(list: Str, column: Column) -> List<Grain> {
   grains
 }
 
+spec fn Definition.grain(self, grouping: Grouping, at: Int) -> Grain? {
+  (try @attributes.get(at)).grains.get(try grouping.get(at))
+}
+
 // Makes an offer such as "line:1,4". Returns the grouping that has the same grains as the given
 // one, since they may have other positions now.
 pub fn Definition.offer(edit self, declaration: Str, grouping: Grouping) -> Grouping {
+  claim identical(@columns, old @columns)
   claim if succeeds {
-    every at, attribute in @attributes {
-      attribute.grains[result[at]] == (old @attributes)[at].grains[grouping[at]]
-    }
+    every at in 0..@attributes.size { @grain(result, at) == (old self).grain(grouping, at) }
   }
 
   (name, some(list)) =

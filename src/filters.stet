@@ -2,7 +2,7 @@
 import ./columns { Column, Row, Value }
 import ./combinations { Bucket, belongs }
 import ./definition { Definition }
-import ./families { Families, Family, FamilyId, no_families }
+import ./families { Families, FamilyId, no_families }
 import ./problems { refusal }
 import ./spans { Span }
 
@@ -18,6 +18,9 @@ pub type Condition {
   claim every later in 0..@choices.size {
     every earlier in 0..later { start_of(@choices[earlier]) <= start_of(@choices[later]) }
   }
+  claim every id, is_covered in @is_covered {
+    is_covered == name_all(@choices, :family(id), @families)
+  }
 
 fn start_of(span: Span) -> Int {
   if span is :range(low, _) { low } else { 0 }
@@ -26,22 +29,49 @@ fn start_of(span: Span) -> Int {
 pub fn Condition.new(column: Size, choices: [Span], families: Families = no_families) -> Condition {
   claim result.column == column and is_permutation(result.choices, choices)
 
+  sorted = choices.sorted_by(start_of)
   var is_covered = Map<FamilyId, Bool>()
-  for id, family in families.by_id { is_covered[id] = names_all_of(family, choices, families) }
-  Condition { column, choices: choices.sorted_by(start_of), families, is_covered }
+  for id, _ in families.by_id {
+    invariant every done, verdict in is_covered {
+      verdict == name_all(sorted, :family(done), families)
+    }
+
+    is_covered[id] = names_all_of(id, sorted, families)
+  }
+
+  Condition { column, choices: sorted, families, is_covered }
 }
 
-fn names_all_of(family: Family, choices: [Span], families: Families) -> Bool {
+fn names_all_of(id: FamilyId, choices: [Span], families: Families) -> Bool {
+  claim result == name_all(choices, :family(id), families)
+
+  family = families.by_id[id]
+  prove every text: Text {
+    Span.family(id).has(:text(text.bytes), families)
+      == (family.listed.has(text) != family.is_other())
+  }
+
   if not family.is_other() {
     return family.listed.all(text => names(text, choices, families))
   }
 
-  // Only some list's `other` has the texts that no list has. What it lacks has to be named too.
+  // Only some list's `other` has the texts that no list has. In the proof, a byte that isn't UTF-8
+  // stands for those.
+  spec unlisted = Value.text([255])
+  prove Span.family(id).has(unlisted, families)
+  prove every choice in choices {
+    choice.has(unlisted, families)
+      == (choice is :family(chosen)
+        and families.by_id.get(chosen) is some(rest)
+        and rest.is_other())
+  }
+
+  // What that one lacks has to be named too.
   choices.any(choice => {
-    choice is :family(id)
-      and families.by_id.get(id) is some(chosen)
-      and chosen.is_other()
-      and chosen.listed.all(text => family.listed.has(text) or names(text, choices, families))
+    choice is :family(chosen)
+      and families.by_id.get(chosen) is some(rest)
+      and rest.is_other()
+      and rest.listed.all(text => family.listed.has(text) or names(text, choices, families))
   })
 }
 
@@ -102,6 +132,14 @@ fn parse_term(term: Str, definition: Definition) -> (Size, Choice) {
 }
 
 fn family_span(name: Str, column: Column) -> Span {
+  claim succeeds == column.families.ids.has(name)
+  claim if succeeds {
+    every text: Text {
+      result.has(:text(text.bytes), column.families)
+        == ((column.families.list.get(text) else "other") == name)
+    }
+  }
+
   id = column.families.ids.get(name) else fail refusal("{column.name} has no family named {name}")
   Span.of_family(id, column.families)
 }
@@ -158,6 +196,14 @@ pub fn Condition.overlaps(self, span: Span) -> Bool {
 
 spec fn Condition.accepts(self, value: Value) -> Bool {
   any choice in @choices { choice.has(value, @families) }
+}
+
+spec fn name_all(choices: [Span], span: Span, families: Families) -> Bool {
+  every value: Value {
+    if span.has(value, families) {
+      any choice in choices { choice.has(value, families) }
+    }
+  }
 }
 
 spec fn Condition.accepts_all(self, span: Span) -> Bool {

@@ -152,3 +152,14 @@ pub proof fn dates_never_overlap(grain: Grain, day: time.DayNumber, other: time.
   months_never_overlap(day, other, 3)
   months_never_overlap(day, other, 12)
 }
+
+// Two texts share a bucket just when the latest list puts them in one family.
+pub proof fn families_never_overlap(families: Families, text: Text, other: Text) {
+  require families.has_list()
+  claim Grain.family.bucket_of(:text(text.bytes), families).has(:text(other.bytes), families)
+    == (family_of(text, families.list) == family_of(other, families.list))
+  claim if family_of(text, families.list) == family_of(other, families.list) {
+    Grain.family.bucket_of(:text(other.bytes), families)
+      == Grain.family.bucket_of(:text(text.bytes), families)
+  }
+}

@@ -8,6 +8,10 @@ pub type Span = range(low: Int, high: Int) | text(Text) | family(FamilyId)
 
 // A family of one text has the same span as that text, so that equal sets have equal spans.
 pub fn Span.of_family(id: FamilyId, families: Families) -> Span {
+  claim every text: List<u8> {
+    result.has(:text(text), families) == families.by_id[id].has(text)
+  }
+
   family = families.by_id[id]
   if not family.is_other() and family.listed.size == 1 {
     :text(family.example)
