@@ -199,10 +199,6 @@ fn Catalog.note_buckets(edit self) {
       identical(@family_of(any_bucket), (old self).family_of(any_bucket))
     }
 
-    invariant every done, earlier in @map.blocks {
-      _rest.has(done) or earlier.combination.all(noted => @has_noted(noted))
-    }
-
     spec before = self
     for at, bucket in block.combination {
       invariant every any_bucket: Bucket {

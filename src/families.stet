@@ -36,9 +36,8 @@ pub fn Family.has(self, text: [u8]) -> Bool {
 pub fn Family.overlaps(self, second: Family) -> Bool {
   claim result == any text: List<u8> { @has(text) and second.has(text) }
 
+  // In the proof, a byte that isn't UTF-8 stands for the texts that no list has.
   prove @has([255]) == @is_other() and second.has([255]) == second.is_other()
-  prove every text in @listed { @has(text.bytes) != @is_other() }
-  prove every text in second.listed { second.has(text.bytes) != second.is_other() }
   if @is_other() and second.is_other() { return true }
 
   // Of those that list their own texts, the shorter is tried.

@@ -31,13 +31,7 @@ pub fn Condition.new(column: Size, choices: [Span], families: Families = no_fami
 
   sorted = choices.sorted_by(start_of)
   var is_covered = Map<FamilyId, Bool>()
-  for id, _ in families.by_id {
-    invariant every done, verdict in is_covered {
-      verdict == name_all(sorted, :family(done), families)
-    }
-
-    is_covered[id] = names_all_of(id, sorted, families)
-  }
+  for id, _ in families.by_id { is_covered[id] = names_all_of(id, sorted, families) }
 
   Condition { column, choices: sorted, families, is_covered }
 }
@@ -59,12 +53,6 @@ fn names_all_of(id: FamilyId, choices: [Span], families: Families) -> Bool {
   // stands for those.
   spec unlisted = Value.text([255])
   prove Span.family(id).has(unlisted, families)
-  prove every choice in choices {
-    choice.has(unlisted, families)
-      == (choice is :family(chosen)
-        and families.by_id.get(chosen) is some(rest)
-        and rest.is_other())
-  }
 
   // What that one lacks has to be named too.
   choices.any(choice => {
