@@ -192,6 +192,8 @@ fn show_families(folder: Path, name: Str) {
 }
 
 fn offer(folder: Path, grains: Str) {
+  claim if succeeds { Writer.offer returned _ }
+
   var writer = Writer.open(folder)
   writer.offer(grains)
 }
