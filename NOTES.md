@@ -17,8 +17,8 @@ None.
    it leaves just the waste that was promised. The advice goes by the latest lists and offers.
 7. Damaged files are reported, and never passed off as rows. An answer that lacks a block's rows
    never exits with 0.
-8. A family's term finds or deletes exactly the rows whose text is in that family now, whichever list
-   their blocks were made under.
+8. A family's term finds or deletes exactly the rows whose text is in that family now, whichever
+   list their blocks were made under.
 9. A new list or offer moves no row, and never changes which rows any other term finds, even after a
    crash. One that's refused changes nothing.
 
@@ -76,7 +76,9 @@ None.
   table before repeating an insert.
 - A damaged block fails each command that has to read it or add rows to it. A query first prints
   the matching rows of the sound blocks. Deleting by the block's combination drops it, along with
-  that combination's other blocks, so query their rows first.
+  that combination's other blocks, so query their rows first. During a regrouping, those terms also
+  name the same values in blocks whose buckets overlap, which are read. If two such blocks are both
+  damaged, give the terms of both at once.
 - A block that the disk can't read isn't damaged, since the error may pass. A query or a check goes
   on past it too, and exits with 3, or with 4 if it also met a damaged block. A query names the first
   block of each kind, and with `--count` prints no number. Other commands stop there with 3. Deleting
@@ -91,4 +93,5 @@ None.
 - No term can name by itself a text that has a NUL. If it has a bucket to itself, `blocks` and
   `check` print its term with a colon in place of `=`, which is refused, so leave it out and delete
   by the other attributes.
+- Once this version has changed a table, one from before families reports its catalog as damaged.
 - A table that has lost one of its two files is damaged, and every command fails until it's restored.

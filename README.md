@@ -42,6 +42,8 @@ A table is a folder, here `defects`:
 | `query [TERM…]` | Prints the matching rows as CSV, or with `--count` their number. `--explain` says how many blocks were read |
 | `delete TERM…` | Removes all the matching rows, or none |
 | `status`, `blocks` | Show the grouping and the waste, and each block's combination, as terms that are quoted for a shell |
+| `families NAME [FILE]` | Replaces a text attribute's list of families, from a CSV file or standard input with the header `value,family`. With `--show`, it only prints the list |
+| `offer NAME:GRAIN,…` | Replaces the grains that an attribute offers. They have to include the one that `status` shows |
 | `advise` | Forecasts each offered grouping, and recommends one. It takes `--waste-limit` |
 | `regroup` | Carries on an unfinished regrouping, or else starts the recommended one. `--to day:week` or `--waste-limit` chooses anew, `--step-size` (64 blocks) sizes a step, and `--steps N` pauses after N |
 | `check` | Reads every block, and names those that are damaged or can't be read, with the terms that drop them |
@@ -49,14 +51,40 @@ A table is a folder, here `defects`:
 - A **column** is `NAME:number` (a 64-bit whole number), `NAME:date` or `NAME:text:BYTES`.
 - An **attribute** is a column's name, and may list the grains that it offers, finest first, as in
   `--by day:day,week` or `--by line:1,10`. Otherwise a date offers day, week, month, quarter and
-  year, and a number only the width 1. A text is always grouped by its exact value.
+  year, and a number only the width 1. A text offers `exact`, and its first list of families adds
+  `family`.
 - A **term** is `NAME=VALUE`, or for a number or a date `NAME=LOW..HIGH`, where either end may be
   left out. A row has to meet one term for each column that's named, so `line=1 line=4 defect=dent`
   finds the dents of two lines. Likewise `line=7.. line=..3` finds every line but 4 to 6. Two such
   open ranges are refused if they leave no value out, as `line=3.. line=..7` do: write `line=3..7`.
+- For a text with families, `NAME.family=FAMILY` is a term too, and names that family's texts by the
+  latest list. `NAME.bucket=LABEL` names the texts of a bucket that `blocks` or `check` has printed.
 - The **exit code** is 1 if the request is refused or no grouping meets the limit, 2 for a wrong
   option, 3 if a file can't be read or written, and 4 if the table is damaged. A change that's
   saved exits with 0 even if its report can't be printed, and then the report goes to standard error.
+
+## Families
+
+Rare defect types leave blocks nearly empty. Put them in families, and the advice can group by those
+in place of widening the days. Every text that isn't listed is in the family `other`.
+
+    $ printf 'value,family\nchip,impact\ndent,impact\n' | blocktable defects families defect
+    defect has 2 families
+    $ blocktable defects regroup --to defect:family
+    regrouped to line:1 day:week defect:family in 2 steps: waste 15.6%
+    $ blocktable defects query defect.family=impact --count
+    28928
+    $ blocktable defects blocks | head -n 2
+    block  rows  combination
+        0   643  line=0 day=2027-02-01..2027-02-07 defect.bucket=other@1
+
+Rows keep their own texts, and a new list is accepted at any time. It moves no row, and later
+inserts go by it. If it leaves a block whose bucket is no longer one family's texts, `status` shows
+an unfinished regrouping, which `regroup` carries on. Renaming a family starts none.
+
+So a block's bucket may come from an earlier list. Its term, such as `defect.bucket=impact@2`, names
+the texts that the family had when the bucket was made, whatever lists have come since. A family of
+one text is printed as that text.
 
 ## How it works
 
@@ -69,10 +97,15 @@ doesn't spoil the bytes beside it. If one does, the block fails its checksum.
 With 10 million rows in 58,400 blocks, on one machine, the insert took 15 s and 100 MB of memory, a
 slice or a dropped day 0.1 s, the advice 0.3 s, and the regrouping 6 s.
 
-`query`, `blocks`, `check`, `status` and `advise` work out their whole answer in memory, and let go
-of the table before they print it. So a slow reader holds up nobody, and gets the table as it was at
-one moment. They need no room on the disk. The price is that the first row comes only once the last
-is found, and that the answer takes about its own size in memory, or up to twice that as it grows.
+The checkpoint also has the lists of families, and the texts of each family's bucket just once. With
+a year of 1,095,000 rows in 30 types, and a list of 10,000 values, a new list, a count or a dropped
+day took 0.1 s at most, the advice 0.2 s, and the regrouping 1.1 s.
+
+`query`, `blocks`, `check`, `status`, `advise` and `families --show` work out their whole answer in
+memory, and let go of the table before they print it. So a slow reader holds up nobody, and gets the
+table as it was at one moment. They need no room on the disk. The price is that the first row comes
+only once the last is found, and that the answer takes about its own size in memory, or up to twice
+that as it grows.
 Printing 10 million rows, or 280 MB, took 310 MB of memory, and the first came after 1.2 s.
 
 ## What's proved, and what isn't
@@ -96,8 +129,21 @@ Proved, of blocks and indexes:
   together, name every value of the block's bucket.
 - Among a column's terms, a pair `A..` and `..B` is found just when A is at most B + 1. That the
   command is then refused is only tested.
-- While `query`, `blocks`, `check`, `status` or `advise` looks at the table, it prints nothing and
-  writes no file. That leaves out taking the lock, and that it's then released is only tested.
+- While `query`, `blocks`, `check`, `status`, `advise` or `families --show` looks at the table, it
+  prints nothing and writes no file. That leaves out taking the lock, and that it's then released is
+  only tested.
+
+Proved, of families and offers:
+- A family's term names just the texts that the latest list puts in that family. What's proved above
+  of skipped and covered blocks holds whichever list they were made under. Reading the list and the
+  term is only tested.
+- Under `family`, two texts share a bucket just when the latest list puts them in one family.
+- A new list changes no block, and no block's bucket gains or loses a text. It starts a regrouping
+  just if some block doesn't have the grouping's buckets, and never ends one. That a renamed family
+  keeps its bucket is only tested.
+- An offer leaves each attribute grouped by the grain that it had.
+- A list or an offer that's refused is never saved, and one is only reported as done once a new
+  catalog has been saved.
 
 Proved, of changes:
 - A deletion that's refused never starts to remove rows.
@@ -137,16 +183,21 @@ Checked at run time:
 
 Only tested:
 - Queries, deletions, advice and regroupings agree with a plain list of records, on generated
-  commands that include half-finished regroupings. Its four tables have columns that aren't
-  attributes, every grain of dates, and widths that don't nest.
-- A kill, a power cut or a failing disk at each file operation loses and repeats no row.
+  commands that include half-finished regroupings, new lists and offers. Its five tables have
+  columns that aren't attributes, every grain of dates, widths that don't nest, and blocks from
+  several lists.
+- A kill, a power cut or a failing disk at each file operation loses and repeats no row, and leaves
+  a new list or an offer whole or not there at all.
+- A regrouping that's running finishes by the latest list.
+- A table from before there were families opens, and answers as it did.
 - A change that runs out of disk gives back the room that it took, and cuts off no block that would
   come back if the journal's last step were lost.
 - Commands that run at the same time, even beside two regroupings, see each row once.
 - If the output of `query`, `blocks`, `check`, `status` or `advise` is left unread in a pipe, on
   either stream, no other command is held up.
 - A dropped day's blocks aren't read, and nor are a week's that's named day by day.
-- The terms that `blocks` and `check` print name that block, whatever its texts are.
+- The terms that `blocks` and `check` print name that block, whatever its texts are, and whichever
+  list made it.
 - Whichever byte of `pages` is changed, a query prints just the rows of the sound blocks.
 - Whichever blocks can't be read, a query prints the rows of the sound ones, a check names the
   others, and deleting what it names leaves a sound table.
