@@ -1,16 +1,21 @@
 # Notes
 
 ## Open questions about the spec
-None.
+- Should a correction move a row whose new value is outside its block's bucket, or be refused? Any
+  column can be set, and a corrected row is to stay with the rows that it was stored with, at the
+  same number of blocks and waste. But a row that's corrected from line 1 to line 2 can't stay in a
+  block of line 1 without breaking rule 1. Queries of line 2 would miss it, and dropping line 1 would
+  delete it. So such a row moves to its new combination, and only then may the blocks in use and the
+  waste change, apart from during a regrouping.
 
 ## Rules that must always hold
 1. Every row in a block belongs to that block's combination.
 2. Every index agrees with the blocks, also after a crash.
 3. A query gives me each row that matched at one moment, once, and no other row, even during a
    regrouping and however slowly I read. Nobody waits for my reading.
-4. A change that was reported done is never lost. An insert, a deletion, a new list of families or
-   an offer that's cut short happens whole or not at all, and a regrouping that's cut short can be
-   carried on.
+4. A change that was reported done is never lost. An insert, a deletion, a correction, a new list of
+   families or an offer that's cut short happens whole or not at all, and a regrouping that's cut
+   short can be carried on.
 5. A deletion removes the rows that I named and no others. Blocks that hold only such rows by their
    combination, as a day's do, are freed without being read. A refused deletion removes nothing.
 6. The recommendation is the finest offered grouping that meets the waste limit, and regrouping to
@@ -21,6 +26,8 @@ None.
    list their blocks were made under.
 9. A new list or offer moves no row, and never changes which rows any other term finds, even after a
    crash. One that's refused changes nothing.
+10. A correction changes only the columns that I set, in only the rows that I named, and never loses
+    or repeats a row. One that's refused changes nothing.
 
 ## Other rules
 - Waste is the share of the row slots in claimed blocks that hold no row. Free blocks, the padding
@@ -33,7 +40,8 @@ None.
   one that gives more combinations, and then to the one that keeps the earlier attributes finer.
 - If no offered grouping meets the limit, nothing is recommended, and nothing is regrouped unless
   the user names a grouping.
-- The table never coarsens by itself. It moves rows to other buckets only when it's told to regroup.
+- The table never coarsens by itself. It moves rows to other buckets only when it's told to regroup,
+  or when a correction gives them values of other buckets.
 - The recommendation may be finer than the current grouping, if the table has filled up.
 - An offer has to keep the grain that `status` shows, but not one that a regrouping is leaving.
 - Only an attribute's first list of families changes what it offers. Until then it has no families,
@@ -65,13 +73,21 @@ None.
 - Once the blocks hold weeks, dropping a day reads that week's blocks, and keeps the other days'
   rows. A whole week is still dropped unread.
 - A block is never freed or counted unread if a term names a column that isn't an attribute.
-- A deletion from inside blocks, and a regrouping, need disk room for a copy of the rows that they
-  move in one commit. Every change needs room for a copy of the catalog, so even a deletion fails
-  on a disk with no room at all.
+- If corrected rows leave some of their block's rows behind, both lots are packed, as after a deletion
+  and an insert. A block whose rows all go to one combination stays whole, unless it has room and so
+  has a block there. Then the two are packed together.
+- A correction reads each block that it searches, even one that a deletion would drop unread. So it
+  can't mend a damaged block.
+- A `--set` is cut at its first `=`, and is refused with 1 if it has none. So is a column that's set
+  twice to the same value, and a value that isn't UTF-8.
+- A deletion from inside blocks, a correction and a regrouping need disk room for a copy of the
+  blocks that they rewrite in one commit, and may leave the old ones as free blocks. Every change
+  needs room for a copy of the catalog, so even a deletion fails on a disk with no room at all.
 - A change that fails gives back the room that it took. If it's killed, the next change does.
 - Freed blocks are claimed again, lowest first, and those at the end of the file go back to the file
   system. A regrouping ends by closing the holes, even if it's to the grouping that the table has.
-- Deleted rows aren't wiped from the file until their block is claimed again.
+- Deleted rows, and the values that a correction replaced, aren't wiped from the file until their
+  block is claimed again.
 - If a command says that "the change may not be saved", it was made whole or not at all. Query the
   table before repeating an insert.
 - A damaged block fails each command that has to read it or add rows to it. A query first prints
