@@ -100,12 +100,14 @@ pub fn BlockMap.new(columns: [Size], rows_per_block: Size) -> BlockMap {
   BlockMap { rows_per_block, blocks: Map(), indexes, unfilled: Map() }
 }
 
-// A block can't be claimed twice, and a combination can't start a block while it has one with room.
+// While a combination has a block with room, it can only start a full one.
+pub fn BlockMap.can_start(self, combination: Combination, rows: Size) -> Bool {
+  1 <= rows <= @rows_per_block and (rows == @rows_per_block or not @unfilled.has(combination))
+}
+
+// A block can't be claimed twice.
 pub fn BlockMap.can_add(self, id: BlockId, block: Block) -> Bool {
-  not @blocks.has(id)
-    and 1 <= block.rows <= @rows_per_block
-    and (block.rows == @rows_per_block or not @unfilled.has(block.combination))
-    and block.suits(@indexes)
+  not @blocks.has(id) and @can_start(block.combination, block.rows) and block.suits(@indexes)
 }
 
 pub fn BlockMap.add(edit self, id: BlockId, take block: Block) {

@@ -4,7 +4,8 @@
 // them behind.
 import bytes { Bytes }
 import ./block_map { Block, BlockId, BlockMap }
-import ./combinations { Bucket, Combination, regrouped }
+import ./columns { Row }
+import ./combinations { Bucket, Combination, combination_of, regrouped }
 import ./definition { Definition, Grouping }
 import ./families { Family, FamilyList }
 import ./frames { Frame }
@@ -58,6 +59,18 @@ pub fn Catalog.extent(self) -> Size {
   var extent = @map.extent()
   for id in @last_released { extent = max(extent, id + 1) }
   extent
+}
+
+// Returns the combination that the table's grouping gives to a stored row.
+pub fn Catalog.combination_for(self, stored: [u8]) -> Combination {
+  combination_of(Row.decode(stored, @definition.columns), @definition, @grouping)
+}
+
+// Returns the combination of a new block of just these rows, if the table may have such a block.
+pub fn Catalog.combination_for_block(self, rows: [List<u8>]) -> Combination? {
+  combination = @combination_for(try rows.first())
+  is_shared = rows.all(stored => @combination_for(stored) == combination)
+  if is_shared and @map.can_start(combination, rows.size) { combination } else { none }
 }
 
 pub fn Catalog.is_regrouped(self, combination: Combination) -> Bool {

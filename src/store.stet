@@ -8,7 +8,7 @@ import system
 import ./block_map { Block, BlockId }
 import ./catalog { Catalog }
 import ./columns { Row }
-import ./combinations { Combination, combination_of }
+import ./combinations { Combination }
 import ./definition { Definition, Grouping }
 import ./families { FamilyList }
 import ./frames

@@ -52,6 +52,38 @@ test "a change that would lose or repeat a row isn't saved" {
   expect saved_rows() == rows
 }
 
+// The panels in each block, after some rows are added together to a table that has panel 0 of
+// line 1.
+fn blocks_after_adding(lines: [u8]) -> Text {
+  create_table()
+  insert([stored_row(1, 0)])
+
+  {
+    var writer = Writer.open("t")
+    writer.add_together(List.filled_by(lines.size, at => stored_row(lines[at], u8(at + 1))))
+    writer.commit(rows_gained: lines.size)
+  }
+
+  store = Store.open_to_read("t")
+  store.catalog.map.ids()
+    .map(id => {
+      contents = store.read_block(id)
+      contents.rows().map(row => "{row[8]}").join("")
+    })
+    .join(" ")
+}
+
+test "rows that are added together keep a block to themselves, if the table may have it" {
+  (lines, blocks): (List<u8>, Str) = each(
+    ([1, 1, 1], "0 123"),
+    ([2, 2], "0 12"),
+    ([1, 1], "012"),  // Line 1 can't have two blocks with room.
+    ([2, 1, 2], "02 13"),
+    ([], "0"),
+  )
+  expect blocks_after_adding(lines) == blocks
+}
+
 type Line = u8 where it <= 2
 type Panel = u8 where it <= 3
 type Rows = List<(Line, Panel)> where it.size <= 20

@@ -168,14 +168,27 @@ pub fn Writer.add_row(edit self, stored: [u8]) {
     }
   }
 
-  row = Row.decode(stored, @store.catalog.definition.columns)
-  combination = combination_of(row, @store.catalog.definition, @store.catalog.grouping)
+  combination = @store.catalog.combination_for(stored)
   edit run = @waiting.get_or_insert(combination, [])
   proof rows_join(run, stored, stored.size)
   prove identical(rows_in(stored, stored.size), [stored])
   run.extend(stored)
   @waiting_size += stored.size
   if @waiting_size >= @batch_size { @write_waiting() }
+}
+
+// Adds rows that were stored together. They get a block to themselves if they can, where `add_row`
+// would first top up another block with some of them.
+pub fn Writer.add_together(edit self, rows: [List<u8>]) {
+  require rows.all(stored => stored.size == @store.row_size())
+
+  if @store.catalog.combination_for_block(rows) is some(combination) {
+    id = @free.claim_lowest()
+    @changed.add(id)
+    @store.append(id, Block { combination, rows: 0, checksum: 0 }, rows.join([]))
+  } else {
+    for stored in rows { @add_row(stored) }
+  }
 }
 
 // Takes a block that's in use out of the table, along with its rows.
