@@ -1,18 +1,14 @@
 // Deletes the rows that match a filter.
 import ./block_map { BlockId }
-import ./columns { Column, Row }
+import ./columns { Column }
 import ./filters { Filter }
 import ./pages { Contents }
 import ./store { Store, Writer }
 
 pub data Deletion { rows: Size = 0, blocks_dropped: Size = 0, blocks_read: Size = 0 }
 
-fn is_match(stored: [u8], filter: Filter, columns: [Column]) -> Bool {
-  filter.matches(Row.decode(stored, columns))
-}
-
 spec fn is_named(stored: List<u8>, filter: Filter, columns: List<Column>) -> Bool {
-  is_match(stored, filter, columns) returns _ and is_match(stored, filter, columns)
+  filter.matches_stored(stored, columns) returns _ and filter.matches_stored(stored, columns)
 }
 
 // Says that the writer has removed only rows that match, and has put none of those back.
@@ -113,5 +109,5 @@ fn unmatched_rows(contents: Contents, filter: Filter, columns: List<Column>) -> 
   from contents
   claim identical(result, contents.row_list().filter(row => not is_named(row, filter, columns)))
 
-  contents.rows().filter(stored => not is_match(stored, filter, columns))
+  contents.rows().filter(stored => not filter.matches_stored(stored, columns))
 }

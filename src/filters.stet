@@ -1,4 +1,4 @@
-// Which rows a query or a deletion is about, and what that means for a whole block.
+// Which rows a query, a deletion or a correction is about, and what that means for a whole block.
 import ./columns { Column, Row, Value }
 import ./combinations { Bucket, belongs }
 import ./definition { Definition }
@@ -235,6 +235,10 @@ pub fn Filter.matches(self, row: Row) -> Bool {
       span => span.has_column(row, condition.column, condition.families)
     )
   )
+}
+
+pub fn Filter.matches_stored(self, stored: [u8], columns: [Column]) -> Bool {
+  @matches(Row.decode(stored, columns))
 }
 
 pub fn Condition.allows(self, combination: [Bucket]) -> Bool {

@@ -3,7 +3,9 @@ import cli
 import io
 import system
 import ./advice
+import ./assignments { Assignments }
 import ./audit { Audit }
+import ./correction
 import ./csv_rows
 import ./definition { Definition, Grouping, PageCount, PageSize, Percent }
 import ./deletion
@@ -34,7 +36,12 @@ claim never uses files except [
 
 // Nothing else takes rows out of the table.
 claim never uses Writer.drop_block except [deletion.delete]
-claim never uses Writer.take_block except [deletion.delete, regrouping.take_step]
+
+claim never uses Writer.take_block except [
+  deletion.delete,
+  correction.correct,
+  regrouping.take_step,
+]
 
 // Nothing else says that a regrouping is done.
 claim never uses Writer.finish_regrouping except [regrouping.carry_on]
@@ -49,6 +56,7 @@ type Command =
   | insert(file: cli.File?)  // add all the rows of a CSV file or standard input, or none
   | query(terms: List<Text>, Query)  // print the rows where NAME=VALUE or NAME=LOW..HIGH
   | delete(terms: Words)  // remove the rows where NAME=VALUE or NAME=LOW..HIGH
+  | correct(terms: Words, Correct)  // give new values to the rows that these terms name
   | status  // describe the table, and measure its waste
   | blocks  // list the blocks in use
   | families(FamiliesOptions)  // replace a text attribute's families, from CSV of value,family
@@ -76,6 +84,12 @@ data Query {
   count: Bool,    // print only how many rows match
   explain: Bool,  // say on standard error how many blocks were read
 }
+
+data Correct {
+  settings: Words,  // give this value to each matching row
+}
+
+Correct is cli.Cli { settings as "--set NAME=VALUE" }
 
 data FamiliesOptions {
   name: Text,
@@ -166,6 +180,14 @@ fn delete(folder: Path, terms: [Text]) -> Text {
   var writer = Writer.open(folder)
   filter = Filter.parse(terms, writer.store.catalog.definition)
   reports.deletion(deletion.delete(edit writer, filter))
+}
+
+fn correct(folder: Path, terms: [Text], options: Correct) -> Text {
+  var writer = Writer.open(folder)
+  filter = Filter.parse(terms, writer.store.catalog.definition)
+  assignments = Assignments.parse(options.settings, writer.store.catalog.definition)
+  count = correction.correct(edit writer, filter, assignments)
+  "corrected {count.with_noun("row", "rows")}"
 }
 
 fn replace_families(folder: Path, name: Str, edit input: csv_rows.Input) -> Text {
@@ -266,6 +288,7 @@ fn run(folder: Path, command: Command) {
     }
     :query(terms, options) => query(folder, terms, options)
     :delete(terms) => change(folder, () => delete(folder, terms))
+    :correct(terms, options) => change(folder, () => correct(folder, terms, options))
     :blocks => print_line(store.read(folder, opened => reports.blocks(opened.catalog)))
     :families(options) if options.show => show_families(folder, options.name)
     :families(options) => {
