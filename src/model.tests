@@ -300,6 +300,27 @@ type Few = Int where 1 <= it <= 3
 type Limit = Int where 0 <= it <= 100
 type Batch = List<(Record, Copies)> where it.size <= 6
 
+// The columns that a correction sets.
+data Settings { line: Line?, day: Day?, defect: Defect?, panel: Panel? }
+
+fn Settings.options(self) -> List<Text> {
+  [
+    @line.map(line => "--set line={line.number}"),
+    @day.map(day => "--set day={day.text}"),
+    @defect.map(defect => "--set defect={defect}"),
+    @panel.map(panel => "--set panel={panel}"),
+  ].filter_map(option => option)
+}
+
+fn Settings.applied_to(self, record: Record) -> Record {
+  Record {
+    line: @line else record.line,
+    day: @day else record.day,
+    defect: @defect else record.defect,
+    panel: @panel else record.panel,
+  }
+}
+
 // A grouping is chosen by its position among those that are offered.
 type Action =
   | insert(Batch)
@@ -311,6 +332,7 @@ type Action =
   | reclassify(Listing)
   | carry_on
   | drop_combination(u8)
+  | correct(Term, Terms, Settings)
 
 type Actions = List<(Action, Terms)> where it.size <= 8
 
@@ -347,6 +369,7 @@ fn Model.act(edit self, action: Action) {
     :reclassify(listing) => @reclassify(listing)
     :carry_on => @carry_on()
     :drop_combination(choice) => @drop_combination(choice)
+    :correct(first, rest, settings) => @correct(rest + [first], settings)
   }
 
   _ = @listed_blocks()
@@ -438,6 +461,62 @@ fn Model.expect_deleted(edit self, terms: Str, named: [Values]) {
   expect output("t delete {terms}")
     == "deleted {rows}: {unread} freed unread, {shares.count(share => share is :part)} read\n"
   @records.retain(record => not matches(named, record))
+}
+
+fn Model.correct(edit self, terms: [Term], settings: Settings) {
+  blocks = @stored_blocks()
+  waste = status_of("waste")
+  result = run_command("t correct {words(terms)} {settings.options().join(" ")}")
+  if settings.options().is_empty() {
+    expect result.exit_code == 2
+    return
+  }
+
+  if @refusal(terms) is some(refusal) {
+    expect result == refusal
+    return
+  }
+
+  named = @named(terms)
+  rows = @records.count(record => matches(named, record)).with_noun("row", "rows")
+  expect result == CommandResult { stdout: "corrected {rows}\n" }
+  @records = corrected(@records, named, settings)
+
+  is_within_buckets = blocks.all(((block, records)) => {
+    corrected(records, named, settings).all(record => block.may_hold(record))
+  })
+
+  if is_within_buckets and not is_regrouping() {
+    expected = blocks.map(((block, records)) => summary(block, corrected(records, named, settings)))
+    expect @stored_blocks().map(((block, records)) => summary(block, records)).sorted()
+      == expected.sorted()
+    expect status_of("waste") == waste
+  }
+}
+
+fn corrected(records: [Record], named: [Values], settings: Settings) -> List<Record> {
+  records.map(record => if matches(named, record) { settings.applied_to(record) } else { record })
+}
+
+fn Listed.may_hold(self, record: Record) -> Bool {
+  @buckets.all(bucket => bucket.values.has(record.value(bucket.field)))
+}
+
+fn summary(block: Listed, records: [Record]) -> Text {
+  "{block.terms}: {records.map(record => record.text()).join(" ")}"
+}
+
+// Each block and its records, which a query prints block after block.
+fn Model.stored_blocks(edit self) -> List<(Listed, List<Record>)> {
+  by_text = Map.of(@records, record => (record.text(), record))
+  var left = output("t query").lines()[1..].map(line => by_text[line])
+  var blocks = List<(Listed, List<Record>)>()
+  for block in @listed_blocks() {
+    rest = left.split_off(block.rows)
+    blocks.push((block, replace(edit left, rest)))
+  }
+
+  blocks
 }
 
 fn Model.regroup(edit self, choice: u8, options: Str) -> Places {
@@ -591,5 +670,26 @@ test "a table by family agrees with a plain list, whichever lists made its block
 
     model.carry_on()
     model.act(:follow_advice(100))
+  })
+}
+
+type Corrections = List<(Batch, Term, Settings)> where it.size <= 4
+
+// With buckets this wide, most corrections move no row, and a combination has many blocks.
+test "corrections of a table with wide buckets agree with a plain list" (rounds: Corrections)
+    with scenarios {
+  set_time_limit(120s)
+  offers = [offer(:line, "10"), offer(:day, "year")]
+  layout = Layout { offers, page_rows: 2, block_pages: 2 }
+  with_table(layout.create_command(), () => {
+    var model = Model(layout)
+    for (batch, term, settings) in rounds {
+      model.act(:insert(batch))
+      model.correct([term], settings)
+      model.expect_answers([term])
+      model.expect_answers([])
+      model.carry_on()
+      expect output("t check") == "ok\n"
+    }
   })
 }

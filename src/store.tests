@@ -2,6 +2,8 @@
 import sim
 import system { FakeDisk }
 import tasks
+import ./assignments { Assignments }
+import ./correction
 import ./deletion
 import ./filters { Filter }
 import ./regrouping
@@ -128,6 +130,30 @@ test "changes that are written in many batches keep the right rows" (
   }
 
   expect saved_rows() == kept
+}
+
+test "a correction that's written in many batches counts and corrects each row once" (
+  rows: Rows,
+  batch: BatchRows,
+  mistyped: Panel,
+  line: Line,
+  is_regrouping: Bool,
+) {
+  create_table()
+  insert(rows.map(row => stored_row(row.0, row.1)))
+
+  // The rows still match once they've moved, perhaps to a block that has yet to be rewritten.
+  {
+    var writer = writer_with_batches_of(batch)
+    if is_regrouping { writer.start_regrouping([1]) }
+    filter = Filter.parse(["panel={mistyped}"], writer.store.catalog.definition)
+    assignments = Assignments.parse(["line={line}"], writer.store.catalog.definition)
+    expect correction.correct(edit writer, filter, assignments)
+      == rows.count(row => row.1 == mistyped)
+  }
+
+  expect saved_rows()
+    == rows.map(row => stored_row(if row.1 == mistyped { line } else { row.0 }, row.1)).sorted()
 }
 
 test "a change that has written some batches and isn't committed changes nothing" (
