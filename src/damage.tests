@@ -57,6 +57,29 @@ test "the rows that a deletion keeps aren't moved into a damaged block" with sce
   })
 }
 
+test "a damaged block stops a correction that searches it or moves a row into it" with scenarios {
+  correction = each(
+    "line=1 --set defect=mura",
+    "day=2027-01-05 --set line=1",
+    "day=2027-01-06 --set day=2027-01-05",
+  )
+  with_sample_table(() => {
+    flip_bit("t/pages", 2 * 90)
+    before = (run_command("t query"), output("t blocks"))
+    expect run_command("t correct {correction}")
+      == failure(4, "the table is damaged: block 2 fails its checksum")
+    expect (run_command("t query"), output("t blocks")) == before
+  })
+}
+
+test "a correction doesn't search the blocks that a query would skip" with scenarios {
+  with_sample_table(() => {
+    for id in 0..6 { flip_bit("t/pages", id * 90) }
+    expect output("t correct line=2 day=2027-01-05 --set defect=mura") == "corrected 1 row\n"
+    expect output("t query defect=mura") == header + "2,2027-01-05,mura\n"
+  })
+}
+
 test "a row that's inserted beside a full, damaged block can be printed" with scenarios {
   with_empty_table(() => {
     _ = output("t insert", header + "1,2027-01-04,dent\n".repeat(4))
@@ -133,6 +156,7 @@ test "whichever file is missing, each command reports it and leaves the folder a
       "insert",
       "query",
       "delete line=1",
+      "correct line=1 --set line=2",
       "status",
       "blocks",
       "advise",

@@ -27,6 +27,13 @@ test "whatever fails, a deletion happens whole or not at all" with scenarios {
   })
 }
 
+test "whatever fails, a correction happens whole or not at all" with scenarios {
+  with_table_by_line(() => {
+    command = "u correct day=2027-01-05 --set {each("defect=mura", "line=2")}"
+    check_all_or_nothing(command, reads: ["u query", "u status"], ignored_files: ["u/pages"])
+  })
+}
+
 test "whatever fails, an offer happens whole or not at all" with scenarios {
   with_sample_table(() => {
     _ = output("t regroup --to day:week --step-size 1 --steps 3")
@@ -48,7 +55,7 @@ test "whatever fails, a change to a paused regrouping happens whole or not at al
   with_sample_table(() => {
     _ = output("t regroup --to day:week --step-size 1 --steps 3")
     check_all_or_nothing(
-      each("t insert", "t delete day=2027-01-04"),
+      each("t insert", "t delete day=2027-01-04", "t correct day=2027-01-04 --set line=2"),
       input: header + sample,
       reads: ["t query", "t status"],
       ignored_files: ["t/pages", "t/catalog"],
@@ -98,9 +105,19 @@ test "whatever fails, the steps that a regrouping has reported are kept" with sc
   })
 }
 
+test "whatever fails, a correction that was reported is kept" with scenarios {
+  with_sample_table(() => {
+    result = simulate(() => run_command("t correct day=2027-01-05 --set day=2027-01-06"))
+    power_loss()
+    is_made = result.exit_code == 0 or rows_of("t query") != lines_of(sample)
+    expect_rows(if is_made { sample.replace("01-05", "01-06") } else { sample })
+  })
+}
+
 table Rival | arguments: Str {
   insert    | "t insert more.csv"
   delete    | "t delete day=2027-01-05"
+  correct   | "t correct line=2 --set day=2027-01-05"
   query     | "t query"
   advise    | "t advise"
 }
@@ -140,6 +157,24 @@ test "queries and changes at the same time as two regroupings see each row once"
       == lines_of(kept).filter(row => row.starts_with("1,"))
     expect_rows(kept + extra)
     expect not status_of("grouping").contains("regrouping")
+  })
+}
+
+test "corrections at the same time as a regrouping are all kept" with scenarios {
+  set_time_limit(120s)
+  with_sample_table(() => {
+    commands = [
+      regroup,
+      "t correct day=2027-01-05 --set defect=mura",
+      "t correct line=2 --set line=3",
+      "t query --count",
+    ]
+    reports = simulate(only: [], () => tasks.map(commands, command => output(command)))
+    expect reports[1..] == ["corrected 2 rows\n", "corrected 2 rows\n", "10\n"]
+    expect_rows(
+      sample.replace("05,dent", "05,mura").replace("05,chip", "05,mura").replace("2,2027", "3,2027")
+    )
+    expect status_of("grouping") == "line:1 day:week defect:exact" and status_of("blocks") == "6"
   })
 }
 

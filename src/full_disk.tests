@@ -38,6 +38,7 @@ test "a day can be dropped after a regrouping has filled the disk" with scenario
 table Change | arguments: Str {
   insert     | "t insert"
   delete     | "t delete day=2027-01-05"
+  correct    | "t correct line=1 --set defect=mura"
   step       | "t regroup --to day:day --step-size 2 --steps 1"
 }
 

@@ -68,6 +68,17 @@ test "a block that can't be read is named, hides no other rows, and can be dropp
   })
 }
 
+test "a block that can't be read stops a correction, and nothing is corrected" with scenarios {
+  with_unreadable_blocks([2], () => {
+    _ = output(create_defects)
+    _ = output("t insert", header + sample)
+    before = (run_command("t query"), output("t blocks"))
+    expect run_command("t correct line=1 --set defect=mura")
+      == failure(3, "t/pages: the system reported an error")
+    expect (run_command("t query"), output("t blocks")) == before
+  })
+}
+
 type Health = sound | damaged | unreadable
 type Healths = List<Health> where it.size <= 6
 type Line = Size where it <= 6

@@ -51,6 +51,18 @@ expect "$("$PROGRAM" t regroup | awk '{ print $4, $NF }')" "$promised"
 expect "$("$PROGRAM" t query | digest)" "$(digest < kept.csv)"
 [ "$(wc -c < t/pages)" -lt $((size_before / 2)) ]
 
+# Every row of a copy is corrected within its bucket, and the blocks stay as they were.
+cp -R t u
+shape() { "$PROGRAM" "$1" blocks | awk '{ $1 = ""; print }' | digest; }
+report="corrected $(($(wc -l < kept.csv) - 1)) rows"
+expect "$("$PROGRAM" u correct line=0.. --set panel=7 | tr -d ,)" "$report"
+expect "$(shape u)" "$(shape t)"
+
+# Then nearly all of them move, and still match where they arrive.
+expect "$("$PROGRAM" u correct panel=7 --set line=7 --set defect=dent | tr -d ,)" "$report"
+expect "$("$PROGRAM" u query | digest)" "$(awk -F, '{ print "7," $2 ",dent,7" }' kept.csv | digest)"
+expect "$("$PROGRAM" u check)" ok
+
 "$PROGRAM" t delete panel=..499999 > /dev/null
 expect "$("$PROGRAM" t query | digest)" "$(awk -F, 'NR == 1 || $4 >= 500000' kept.csv | digest)"
 expect "$("$PROGRAM" t check)" ok

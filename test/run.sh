@@ -37,7 +37,7 @@ expect "$("$PROGRAM" defects query --count)" 67200
 to_full_disk() { "$PROGRAM" defects "$@" > /dev/full; }
 expect_exit 0 to_full_disk insert incoming/rows.csv
 expect "$("$PROGRAM" defects query --count)" 95200
-for change in 'delete line=0' 'regroup --to day:week --steps 1' regroup; do
+for change in 'delete line=0' 'correct line=1 --set line=0' 'regroup --to day:week --steps 1' regroup; do
   expect_exit 0 to_full_disk $change
 done
 for question in query 'query --count' status blocks advise check; do
@@ -47,6 +47,7 @@ done
 expect "$(cat code)" 141
 
 expect_exit 1 "$PROGRAM" missing status
+expect_exit 1 "$PROGRAM" defects correct line=0 --set "defect=$(printf '\377')"
 expect_exit 2 "$PROGRAM" defects frobnicate
 expect_exit 3 "$PROGRAM" defects insert missing.csv
 : > defects/pages
