@@ -68,6 +68,14 @@ pub fn Catalog.combination_for(self, stored: [u8]) -> Combination {
 
 // Returns the combination of a new block of just these rows, if the table may have such a block.
 pub fn Catalog.combination_for_block(self, rows: [List<u8>]) -> Combination? {
+  claim if rows.first() is some(first) {
+    shared = @combination_for(first)
+    is_block = (every stored in rows { @combination_for(stored) == shared })
+      and rows.size <= @map.rows_per_block
+      and (rows.size == @map.rows_per_block or not @map.unfilled.has(shared))
+    result == if is_block { some(shared) } else { none }
+  }
+
   combination = @combination_for(try rows.first())
   is_shared = rows.all(stored => @combination_for(stored) == combination)
   if is_shared and @map.can_start(combination, rows.size) { combination } else { none }

@@ -90,6 +90,15 @@ pub fn Column.encode(self, cell: Str, edit row: List<u8>) {
   }
 }
 
+// Where a column's cell starts in a stored row.
+pub spec fn cell_start(columns: [Column], at: Int) -> Int {
+  columns.first_items(max(at, 0)).sum(column => column.kind.stored_size())
+}
+
+pub spec fn cell_of(stored: [u8], columns: [Column], at: Int) -> [u8] {
+  stored.slice(cell_start(columns, at), cell_start(columns, at + 1)) else []
+}
+
 // A value for each column. Its texts are views of the stored row.
 pub data Row { values: List<Value> }
 

@@ -1,15 +1,11 @@
 // Deletes the rows that match a filter.
 import ./block_map { BlockId }
 import ./columns { Column }
-import ./filters { Filter }
+import ./filters { Filter, is_named }
 import ./pages { Contents }
 import ./store { Store, Writer }
 
 pub data Deletion { rows: Size = 0, blocks_dropped: Size = 0, blocks_read: Size = 0 }
-
-spec fn is_named(stored: List<u8>, filter: Filter, columns: List<Column>) -> Bool {
-  filter.matches_stored(stored, columns) returns _ and filter.matches_stored(stored, columns)
-}
 
 // Says that the writer has removed only rows that match, and has put none of those back.
 spec fn keeps_the_others(writer: Writer, filter: Filter) -> Bool {

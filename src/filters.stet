@@ -241,6 +241,10 @@ pub fn Filter.matches_stored(self, stored: [u8], columns: [Column]) -> Bool {
   @matches(Row.decode(stored, columns))
 }
 
+pub spec fn is_named(stored: List<u8>, filter: Filter, columns: List<Column>) -> Bool {
+  filter.matches_stored(stored, columns) returns _ and filter.matches_stored(stored, columns)
+}
+
 pub fn Condition.allows(self, combination: [Bucket]) -> Bool {
   combination.all(bucket => bucket.column != @column or @overlaps(bucket.span))
 }

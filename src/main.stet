@@ -183,6 +183,11 @@ fn delete(folder: Path, terms: [Text]) -> Text {
 }
 
 fn correct(folder: Path, terms: [Text], options: Correct) -> Text {
+  claim if succeeds { Writer.commit returned _ }
+
+  // A correction that's refused changes nothing.
+  claim if fails Refusal(_) { correction.correct never called }
+
   var writer = Writer.open(folder)
   filter = Filter.parse(terms, writer.store.catalog.definition)
   assignments = Assignments.parse(options.settings, writer.store.catalog.definition)

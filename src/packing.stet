@@ -8,6 +8,22 @@ pub spec fn rows_in(packed: [u8], row_size: Int) -> List<List<u8>> {
   [packed[..end]] + rows_in(packed[end..], row_size)
 }
 
+pub fn run_of(rows: [List<u8>], row_size: Size) -> List<u8> {
+  require row_size >= 1, rows.all(row => row.size == row_size)
+  claim identical(rows_in(result, row_size), rows) and result.size % row_size == 0
+
+  var run = List<u8>()
+  for done, row in rows {
+    invariant identical(rows_in(run, row_size), rows[..done]) and run.size % row_size == 0
+
+    proof rows_join(run, row, row_size)
+    prove identical(rows_in(row, row_size), [row])
+    run.extend(row)
+  }
+
+  run
+}
+
 // The code takes a run apart by `chunks`.
 pub proof fn chunks_are_rows(packed: [u8], row_size: Size) {
   require row_size >= 1, packed.size <= Size.max_items()

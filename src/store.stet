@@ -13,7 +13,7 @@ import ./definition { Definition, Grouping }
 import ./families { FamilyList }
 import ./frames
 import ./free_blocks { FreeBlocks }
-import ./packing { rows_in, rows_join }
+import ./packing { rows_in, rows_join, run_of }
 import ./pages { Contents, Pages }
 import ./problems { Refusal, Unconfirmed, damage, refusal }
 

@@ -54,6 +54,18 @@ spec fn Store.spares_saved_rows(self, id: BlockId, block: Block) -> Bool {
   }
 }
 
+// Says that the store has the blocks that it had before, and just one more.
+spec fn Store.has_gained_block(self, before: Store, combination: Combination, rows: Int) -> Bool {
+  any id, block in @catalog.map.blocks {
+    block.combination == combination
+      and block.rows == rows
+      and not before.catalog.map.blocks.has(id)
+      and every other: BlockId {
+        other == id or @catalog.map.blocks.get(other) == before.catalog.map.blocks.get(other)
+      }
+  }
+}
+
 spec fn Store.differs_only_in(self, changed: Set<BlockId>) -> Bool {
   every id: BlockId {
     changed.has(id) or @saved.get(id) == @catalog.map.blocks.get(id)
@@ -180,15 +192,44 @@ pub fn Writer.add_row(edit self, stored: [u8]) {
 // Adds rows that were stored together. They get a block to themselves if they can, where `add_row`
 // would first top up another block with some of them.
 pub fn Writer.add_together(edit self, rows: [List<u8>]) {
-  require rows.all(stored => stored.size == @store.row_size())
+  claim if succeeds {
+    every row: List<u8> {
+      @copies_added(row) == (old self).copies_added(row) + rows.count_of(row)
+    }
+  }
+
+  // If the table may have a block of just these rows, they make that one new block.
+  claim if succeeds and (old self).store.catalog.combination_for_block(rows) is some(combination) {
+    @store.has_gained_block((old self).store, combination, rows.size)
+  }
 
   if @store.catalog.combination_for_block(rows) is some(combination) {
-    id = @free.claim_lowest()
-    @changed.add(id)
-    @store.append(id, Block { combination, rows: 0, checksum: 0 }, rows.join([]))
-  } else {
-    for stored in rows { @add_row(stored) }
+    @start_block(combination, run_of(rows, @store.row_size()))
+    return
   }
+
+  for done, stored in rows {
+    invariant every row: List<u8> {
+      @copies_added(row) == (old self).copies_added(row) + rows[..done].count_of(row)
+    }
+
+    @add_row(stored)
+  }
+}
+
+fn Writer.start_block(edit self, combination: Combination, rows: [u8]) {
+  claim if succeeds {
+    identical(@store.written, old @store.written + rows_in(rows, @store.row_size()))
+  }
+
+  claim if succeeds {
+    @store.has_gained_block((old self).store, combination, rows_in(rows, @store.row_size()).size)
+  }
+
+  id = @free.claim_lowest()
+  @changed.add(id)
+  @store.append(id, Block { combination, rows: 0, checksum: 0 }, rows)
+  prove @store.catalog.map.blocks.get(id) is some(block) and block.combination == combination
 }
 
 // Takes a block that's in use out of the table, along with its rows.
@@ -202,6 +243,11 @@ pub fn Writer.drop_block(edit self, id: BlockId) -> Block {
 pub fn Writer.take_block(edit self, contents: Contents) {
   claim identical(@taken, old @taken + contents.row_list())
   claim every row: List<u8> { @copies_added(row) == (old self).copies_added(row) }
+
+  // Another block of the same size can take its place.
+  claim (old self).store.catalog.map.blocks.get(contents.id) is some(released)
+    and released.rows == contents.row_list().size
+    and @store.catalog.map.can_start(released.combination, released.rows)
 
   block = @release(contents.id)
   if block.rows != contents.row_count() {
