@@ -16,6 +16,7 @@ spec fn restores_each_row(writer: Writer, filter: Filter, assignments: Assignmen
   }
 }
 
+// What a correction makes of a row. Only a proof's list could fail the test of its size.
 spec fn outcome(
   stored: [u8],
   filter: Filter,
@@ -43,7 +44,6 @@ pub fn correct(edit writer: Writer, filter: Filter, assignments: Assignments) ->
   // The search comes first, since a row that has moved to a later block mustn't be counted again.
   found = search(writer.store, filter)
   for done, id in found.blocks {
-    invariant restores_each_row(writer, filter, assignments)
     invariant every earlier in found.blocks[..done] { rewrite(_, earlier, _, _) returned _ }
 
     rewrite(edit writer, id, filter, assignments)

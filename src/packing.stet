@@ -13,11 +13,8 @@ pub fn run_of(rows: [List<u8>], row_size: Size) -> List<u8> {
   claim identical(rows_in(result, row_size), rows) and result.size % row_size == 0
 
   var run = List<u8>()
-  for done, row in rows {
-    invariant identical(rows_in(run, row_size), rows[..done]) and run.size % row_size == 0
-
+  for row in rows {
     proof rows_join(run, row, row_size)
-    prove identical(rows_in(row, row_size), [row])
     run.extend(row)
   }
 

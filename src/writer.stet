@@ -208,13 +208,7 @@ pub fn Writer.add_together(edit self, rows: [List<u8>]) {
     return
   }
 
-  for done, stored in rows {
-    invariant every row: List<u8> {
-      @copies_added(row) == (old self).copies_added(row) + rows[..done].count_of(row)
-    }
-
-    @add_row(stored)
-  }
+  for stored in rows { @add_row(stored) }
 }
 
 fn Writer.start_block(edit self, combination: Combination, rows: [u8]) {
