@@ -41,6 +41,7 @@ A table is a folder, here `defects`:
 | `insert [FILE]` | Adds all the rows of a CSV file or standard input, or none. The header names the columns |
 | `query [TERM…]` | Prints the matching rows as CSV, or with `--count` their number. `--explain` says how many blocks were read |
 | `delete TERM…` | Removes all the matching rows, or none |
+| `correct TERM… --set NAME=VALUE…` | Gives the values to all the matching rows, or none. Any column can be set |
 | `status`, `blocks` | Show the grouping and the waste, and each block's combination, as terms that are quoted for a shell |
 | `families NAME [FILE]` | Replaces a text attribute's list of families, from a CSV file or standard input with the header `value,family`. With `--show`, it only prints the list |
 | `offer NAME:GRAIN,…` | Replaces the grains that an attribute offers. They have to include the one that `status` shows |
@@ -62,6 +63,22 @@ A table is a folder, here `defects`:
 - The **exit code** is 1 if the request is refused or no grouping meets the limit, 2 for a wrong
   option, 3 if a file can't be read or written, and 4 if the table is damaged. A change that's
   saved exits with 0 even if its report can't be printed, and then the report goes to standard error.
+
+## Corrections
+
+    $ blocktable panels correct panel=17 --set size=40
+    corrected 2 rows
+
+The terms go by the rows as they were before, and each row that matches is counted, even if it
+already had the value. Repeat `--set` for several columns. A value has no CSV quoting, and
+`--set defect=` gives an empty text.
+
+A corrected row stays with the rows that it was stored with, so the blocks in use and the waste are
+as before, though blocks get new numbers. There are two exceptions, and either may change both
+figures:
+- A row whose new value is outside its block's bucket, as with another line or a day of another
+  week, moves to its new combination. Otherwise queries would miss it.
+- During an unfinished regrouping, the rows of each block that has a match go to the new grouping.
 
 ## Families
 
@@ -96,6 +113,10 @@ doesn't spoil the bytes beside it. If one does, the block fails its checksum.
 
 With 10 million rows in 58,400 blocks, on one machine, the insert took 15 s and 100 MB of memory, a
 slice or a dropped day 0.1 s, the advice 0.3 s, and the regrouping 6 s.
+
+A correction searches first, and then writes a corrected copy of each block that had a match. So the
+file may grow by those blocks, and the old ones are free for later changes. Correcting one of 10
+million rows took 0.2 s, all of them 1.4 s, and moving them all to another line 3.4 s and 72 MB.
 
 The checkpoint also has the lists of families, and the texts of each family's bucket just once. With
 a year of 1,095,000 rows in 30 types, and a list of 10,000 values, a new list, a count or a dropped
@@ -152,8 +173,8 @@ Proved, of changes:
 - A deletion visits each block that may hold a matching row. It drops the block without a read if
   it's covered, and otherwise searches it. If that finds a matching row, it adds again each of the
   other rows, just once, and none that matches. The count that it prints is only tested.
-- An insert or a deletion is only reported as done once a new catalog has been saved. What goes into
-  that file is only tested.
+- An insert, a deletion or a correction is only reported as done once a new catalog has been saved.
+  What goes into that file is only tested.
 - Before a change is saved, each row that it added goes to just one block, and into that block's
   count and checksum. Laying the bytes out in pages and reading them back is only tested.
 - A block that's handed out as free is neither in use nor in the saved catalog. Rows are only
@@ -164,6 +185,17 @@ Proved, of changes:
   it in the file, and finding the last whole step after a crash, are only tested.
 - A regrouping is only marked as finished once every block has the new grouping's buckets. Working
   out those buckets, and that it does finish, are only tested.
+
+Proved, of corrections:
+- One that's refused never starts to change rows.
+- It searches just the blocks that may hold a matching row, and rewrites each one where it finds one.
+  The count that it prints is only tested.
+- It adds again each row of the blocks that it rewrites, just once, and no other row. A row that
+  doesn't match is unchanged. One that does has the new bytes in the columns that are set, and its
+  old bytes in the others. No column is set unless a `--set` names it. That each `--set` takes
+  effect, and that its bytes read back as the value that was typed, are only tested.
+- If the table's grouping still gives all of a rewritten block's rows that block's combination, they
+  make one new block of the same size. That `status` then shows the same figures is only tested.
 
 Proved, of advice:
 - Every mix of the offered grains gets a forecast, and nothing else does. Each forecast counts just
@@ -182,12 +214,13 @@ Checked at run time:
   before rows are added to it.
 
 Only tested:
-- Queries, deletions, advice and regroupings agree with a plain list of records, on generated
-  commands that include half-finished regroupings, new lists and offers. Its five tables have
-  columns that aren't attributes, every grain of dates, widths that don't nest, and blocks from
+- Queries, deletions, corrections, advice and regroupings agree with a plain list of records, on
+  generated commands that include half-finished regroupings, new lists and offers. Its six tables
+  have columns that aren't attributes, every grain of dates, widths that don't nest, and blocks from
   several lists.
 - A kill, a power cut or a failing disk at each file operation loses and repeats no row, and leaves
-  a new list or an offer whole or not there at all.
+  a correction, a new list or an offer whole or not there at all.
+- A damaged or unreadable block stops a correction, and then nothing is corrected.
 - A regrouping that's running finishes by the latest list.
 - A table from before there were families opens, and answers as it did.
 - A change that runs out of disk gives back the room that it took, and cuts off no block that would
