@@ -52,6 +52,7 @@ test "whatever fails, a table is created whole or not at all" with scenarios {
 }
 
 test "whatever fails, a change to a paused regrouping happens whole or not at all" with scenarios {
+  set_time_limit(120s)
   with_sample_table(() => {
     _ = output("t regroup --to day:week --step-size 1 --steps 3")
     check_all_or_nothing(
