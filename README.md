@@ -116,7 +116,7 @@ slice or a dropped day 0.1 s, the advice 0.3 s, and the regrouping 6 s.
 
 A correction searches first, and then writes a corrected copy of each block that had a match. So the
 file may grow by those blocks, and the old ones are free for later changes. Correcting one of 10
-million rows took 0.2 s, all of them 1.4 s, and moving them all to another line 3.4 s and 72 MB.
+million rows took 0.2 s, all of them under 2 s, and moving millions up to 3.4 s and 76 MB.
 
 The checkpoint also has the lists of families, and the texts of each family's bucket just once. With
 a year of 1,095,000 rows in 30 types, and a list of 10,000 values, a new list, a count or a dropped
