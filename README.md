@@ -131,6 +131,15 @@ Printing 10 million rows, or 280 MB, took 310 MB of memory, and the first came a
 
 ## What's proved, and what isn't
 
+Three gaps apply to all of the proofs:
+- They start from rows and terms that are already in memory. Reading CSV and terms, and reading a
+  stored row's values to see whether it matches, are only tested.
+- They take TABLE to name the same folder until the command ends, and nothing checks that. Don't
+  move a table, or point a link to it elsewhere, while it's being changed. That can lose the change
+  and destroy the table that takes its name (see REVIEWS.md).
+- Where a command looks only at the blocks that may hold a matching row, it's proved that no such
+  block is left out. That no other block is taken for one is only tested.
+
 Proved, of blocks and indexes:
 - Each index lists every block under that block's own bucket, and lists nothing else. This holds for
   any set of blocks that's in memory, so also after recovery. That recovery finds the right blocks
@@ -139,25 +148,26 @@ Proved, of blocks and indexes:
 - The combination that's worked out for a row has a bucket for each attribute, and the row is in
   each of them. No two buckets of one grain overlap. That they start and end where the calendar or
   the width says is only tested.
-- The indexes give a query just the blocks whose buckets overlap its terms, and each of them once.
-  As long as rows belong to their blocks, a skipped block has no matching row, and one that's
-  counted or dropped unread has only matching rows. A query that prints rows reads each of those
-  blocks just once. Reading the terms, picking out a block's rows, and `--count` are only tested.
-- A query that prints rows tries each of those blocks, and a check tries every block, whichever of
-  them are damaged or can't be read. Neither they nor `--count` exit with 0 once a block couldn't be
-  read or has failed its checksum. What they print, and the choice of 3 or 4, are only tested.
-- A block counts as covered just when each named column is an attribute, and its terms, alone or
-  together, name every value of the block's bucket.
-- Among a column's terms, a pair `A..` and `..B` is found just when A is at most B + 1. That the
-  command is then refused is only tested.
+- The indexes give a query each block that may hold a matching row, once. As long as rows belong to
+  their blocks, a skipped block has no matching row.
+- A block is *covered* by the terms just when each named column is an attribute, and its terms, alone
+  or together, name every value of the block's bucket. As long as rows belong to their blocks, all
+  of a covered block's rows match, so it can be counted or dropped unread.
+- A query that prints rows tries just once each block that may hold a matching row, and a check
+  tries every block, even if some are damaged or can't be read. What they print, and the number that
+  `--count` gives, are only tested.
+- A query or a check never exits with 0 once a block couldn't be read or has failed its checksum. The
+  choice of 3 or 4 is only tested. `--count` doesn't read a covered block, so it counts that block's
+  rows even if they're damaged.
+- Two open ranges of a column, `A..` and `..B`, are noticed just when they leave no value out. That
+  the command is then refused is only tested.
 - While `query`, `blocks`, `check`, `status`, `advise` or `families --show` looks at the table, it
   prints nothing and writes no file. That leaves out taking the lock, and that it's then released is
   only tested.
 
 Proved, of families and offers:
 - A family's term names just the texts that the latest list puts in that family. What's proved above
-  of skipped and covered blocks holds whichever list they were made under. Reading the list and the
-  term is only tested.
+  of skipped and covered blocks holds whichever list they were made under.
 - Under `family`, two texts share a bucket just when the latest list puts them in one family.
 - A new list changes no block, and no block's bucket gains or loses a text. It starts a regrouping
   just if some block doesn't have the grouping's buckets, and never ends one. That a renamed family
@@ -188,22 +198,24 @@ Proved, of changes:
 
 Proved, of corrections:
 - One that's refused never starts to change rows.
-- It searches just the blocks that may hold a matching row, and rewrites each one where it finds one.
+- It searches only the blocks that a query would read, and rewrites each that has a matching row.
   The count that it prints is only tested.
 - It adds again each row of the blocks that it rewrites, just once, and no other row. A row that
   doesn't match is unchanged. One that does has the new bytes in the columns that are set, and its
   old bytes in the others. No column is set unless a `--set` names it. That each `--set` takes
   effect, and that its bytes read back as the value that was typed, are only tested.
-- If the table's grouping still gives all of a rewritten block's rows that block's combination, they
-  make one new block of the same size. That `status` then shows the same figures is only tested.
+- If all of a rewritten block's rows still have its combination, by the table's grouping, they're
+  written together to one new block. Rows that the correction moves from other blocks may then join
+  them. That `status` shows the same blocks in use and waste when no row moves is only tested.
 
 Proved, of advice:
 - Every mix of the offered grains gets a forecast, and nothing else does. Each forecast counts just
   as many rows as the table has. How it divides them among combinations, and so its waste, is only
   tested.
-- The recommendation meets the limit, and no forecast that meets it is finer by the measure in
-  NOTES.md. So no attribute is coarsened needlessly. Nothing is recommended only if nothing meets
-  the limit. A tie goes to more combinations, and a tie in that too is only tested.
+- Going by those forecasts, the recommendation is the finest grouping that meets the limit, and there
+  is one whenever any grouping meets it. The finest is the fewest places down the lists of grains in
+  all, so no attribute is coarsened needlessly. A tie goes to more combinations. How a further tie
+  is broken is only tested.
 
 Checked at run time:
 - Every row is checked against its block's combination as it's written, and every write against the
@@ -229,8 +241,8 @@ Only tested:
 - If the output of `query`, `blocks`, `check`, `status` or `advise` is left unread in a pipe, on
   either stream, no other command is held up.
 - A dropped day's blocks aren't read, and nor are a week's that's named day by day.
-- The terms that `blocks` and `check` print name that block, whatever its texts are, and whichever
-  list made it.
+- The terms that `blocks` and `check` print name that block, whichever list made it. That leaves out
+  a text with a NUL (see NOTES.md) or a character in U+10FE80..U+10FEFF (see REVIEWS.md).
 - Whichever byte of `pages` is changed, a query prints just the rows of the sound blocks.
 - Whichever blocks can't be read, a query prints the rows of the sound ones, a check names the
   others, and deleting what it names leaves a sound table.
