@@ -1,5 +1,76 @@
 # Reviews
 
+## 2027-01-09, second review, at c14ce6f
+
+The code hasn't changed since the first review, below, so its three bugs stand. These are new.
+
+### Bugs, worst first
+
+**1. If FILE is written over while `insert` or `families` waits its turn, only the start of the new
+file is saved, cut off in mid-value, with exit 0.** An export that's refreshed under the same name
+would do it.
+
+    awk 'BEGIN { print "line,size"; for (n = 0; n < 10000000; n++) print n % 5 "," n }' > rows.csv
+    blocktable t create line:number size:number --by line
+    printf 'line,size\n5,400\n6,40\n' > today.csv
+    blocktable t insert rows.csv & sleep 0.2    # Any command that has the table for a while.
+    blocktable t insert today.csv & sleep 0.2
+    printf 'line,size\n7,4000\n8,4000\n9,4000\n' > today.csv; wait
+    blocktable t query line=5..
+
+- Right: the two old rows, or the three new ones, or a failure that inserts nothing. An insert adds
+  "all the rows of a CSV file or standard input, or none" (README.md). A file that gets shorter
+  while it's read does fail, with 3.
+- Seen: `inserted 2 rows`, and exit 0, in each of four runs. The rows are `7,4000` and `8,40`. The
+  second was in neither file, and line 9 is missing.
+- A list is cut in the same way. One that put `chip` and `dent` in `impact` was written over with one
+  that has `crack` before them. The saved list lacked `dent`, so `delete d.family=other` deleted the
+  dents, though both files have them in `impact`.
+- There needn't be a wait. When a file of 10 million rows was written over in place while it was
+  being read (`dd conv=notrunc`), the table got 4 million old rows and 6 million new, with exit 0.
+
+**2. A regrouping may not finish while a script is correcting rows one by one.**
+
+    awk 'BEGIN { print "panel,size"; for (n = 0; n < 500000; n++) print n % 50000 ",400" }' > p.csv
+    blocktable t create panel:number size:number --by panel --block-pages 1
+    blocktable t insert p.csv
+    blocktable t delete panel=0..999
+    for n in $(seq 1000 3999); do blocktable t correct panel=$n --set size=40; done > /dev/null &
+    sleep 1; time blocktable t regroup --to panel:1
+
+- Right: a second or so. Alone it takes 16 steps and 0.1 s, and a correction between two steps takes
+  under 0.05 s. No row has to change its bucket, and the corrections set no attribute.
+- Seen: 2,051 steps and 87 s, with `status` showing "regrouping, 1 block to move". It depends on
+  timing. In three runs with 1,000 corrections it took 519, 952 and 955 steps, and in the last two
+  it ended only with the script. The rows were right afterward.
+- A regrouping to wider buckets took 73 steps in place of 2. With a few thousand blocks or fewer, it
+  usually ends after a few extra steps.
+
+### For the owner to decide
+- **The advice can take minutes and gigabytes, and no change gets in meanwhile.** With 10 million
+  rows (386 MB) grouped by a line, a defect and three dates at the usual grains, `advise` took 155 s
+  and 5.3 GB, and a deletion waited for all of it. With one date and `size:1,10,100,1000`, it took
+  29 s and 4.2 GB. NOTES.md warns only that the list gets longer, and README.md gives 0.3 s.
+- **Regrouping to many finer buckets is slow at the usual step size.** With 10 million rows of
+  `defect:text:16 note:text:200`, whose 10,000 defects were all in `other`, following the
+  recommendation of `defect:exact` took 96 s. With `--step-size 4096` it took 9 s, and inserting the
+  rows afresh took 6 s.
+- **`pages` or `catalog` can't be a link to another folder,** as one might make to put the rows on a
+  larger disk. Queries and inserts then fail with 3, and tell the user to edit package.stet. A link
+  to the whole table works.
+
+### Tried, and found sound
+- Three writers that inserted, deleted and corrected, beside two that regrouped and changed lists
+  and offers: about 5,500 commands and 1,595 kills by four signals. Each change was whole or absent,
+  none that was reported was lost, and no stray file was left.
+- A flipped bit in each byte of a catalog with a journal, and a limit on file size at 100 points of
+  an insert, a correction and a regrouping.
+- The terms that `blocks` prints for 162,301 texts, read back by bash, and those texts as CSV.
+- Blocks of 1 GiB, a `pages` of 5 GiB, and 4.6 GB piped in and queried back byte for byte.
+- 200 lists of 10,000 values with no regrouping between them, and four commands behind a 24 s lock.
+- Closed and non-blocking streams, an input that's partly read, renamed, removed or added to, inch
+  marks and ragged rows in CSV, and tables with odd names.
+
 ## 2027-01-09, at 180a675
 
 ### Bugs, worst first
